@@ -1,0 +1,7 @@
+// Short ways to write times in tests.
+import ./windows { Window }
+
+// Counts from 2027-03-01 at 00:00 UTC.
+pub fn hour(count: Int) -> Moment { Moment.from_seconds(1_803_859_200) + 1h * count }
+
+pub fn hours(start: Int, end: Int) -> Window { Window { start: hour(start), end: hour(end) } }

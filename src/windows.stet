@@ -1,0 +1,17 @@
+// Stretches of time. A window includes its start and not its end.
+
+pub data Window { start: Moment, end: Moment } where start < end
+
+pub spec fn Window.covers(self, moment: Moment) -> Bool { @start <= moment < @end }
+
+pub fn Window.overlaps(self, other: Window) -> Bool {
+  claim result == any moment: Moment { @covers(moment) and other.covers(moment) }
+  claim if @end == other.start or other.end == @start { not result }
+
+  spec later_start = max(@start, other.start)
+  prove if @start < other.end and other.start < @end {
+    @covers(later_start) and other.covers(later_start)
+  }
+
+  @start < other.end and other.start < @end
+}
