@@ -1,0 +1,175 @@
+// Works out when a set of paths is down to its last one, or to none.
+part timeline_lemmas
+
+import ./inventory { Path }
+import ./windows { Window }
+
+// Work that closes some equipment for a while. `equipment` has the inventory's ids.
+pub data Job { notice: Text, revision: Int, summary: Text, window: Window, equipment: List<Text> }
+
+// A `last_path` holds the position of the one that's left.
+pub type Trouble = outage | last_path(Size)
+pub data Period { window: Window, trouble: Trouble }
+
+pub fn Job.closes(self, path: Path) -> Bool {
+  claim result == closes(self, path)
+
+  @equipment.any(id => path.equipment.has(id))
+}
+
+pub spec fn closes(job: Job, path: Path) -> Bool {
+  any id in job.equipment { path.equipment.has(id) }
+}
+
+pub spec fn is_closed(path: Path, jobs: [Job], moment: Moment) -> Bool {
+  any job in jobs { job.window.covers(moment) and closes(job, path) }
+}
+
+// A lone path never had a backup, so work can't be what took that away.
+pub spec fn has_trouble(trouble: Trouble, paths: [Path], jobs: [Job], moment: Moment) -> Bool {
+  match trouble {
+    :outage => every path in paths { is_closed(path, jobs, moment) }
+    :last_path(left) => paths.size > 1
+      and left < paths.size
+      and every at in 0..paths.size { is_closed(paths[at], jobs, moment) == (at != left) }
+  }
+}
+
+pub spec fn shows(periods: [Period], trouble: Trouble, moment: Moment) -> Bool {
+  any period in periods { period.trouble == trouble and period.window.covers(moment) }
+}
+
+// Says that the periods are in order, and that none could be joined to the next.
+pub spec fn are_separate(periods: [Period]) -> Bool {
+  every at in 1..periods.size {
+    periods[at - 1].window.end < periods[at].window.start
+      or (periods[at - 1].window.end == periods[at].window.start
+        and periods[at - 1].trouble != periods[at].trouble)
+  }
+}
+
+// Sweeps forward through time, stopping wherever a job starts or a path reopens.
+pub fn periods(paths: [Path], jobs: [Job]) -> List<Period> {
+  require not paths.is_empty()
+
+  claim every moment: Moment {
+    every trouble: Trouble {
+      shows(result, trouble, moment) == has_trouble(trouble, paths, jobs, moment)
+    }
+  }
+
+  claim are_separate(result)
+
+  by_start = jobs.sorted_by(job => job.window.start)
+  var found = List<Period>()
+  proof no_work_no_trouble(paths, jobs)
+  var now = (by_start.first() else return found).window.start
+
+  // For each path, this is the latest end of the jobs on it that have started.
+  var reopens = List.filled(paths.size, now), started = 0
+  prove every job in jobs { now <= job.window.start }
+  loop {
+    invariant 0 <= started <= by_start.size
+    invariant every at in 0..started { by_start[at].window.start <= now }
+    invariant tracks(reopens, paths, by_start[..started], now)
+    invariant are_separate(found) and every period in found { period.window.end <= now }
+    invariant every moment: Moment {
+      every trouble: Trouble {
+        shows(found, trouble, moment)
+          == (moment < now and has_trouble(trouble, paths, jobs, moment))
+      }
+    }
+
+    while started < by_start.size and by_start[started].window.start <= now {
+      invariant 0 <= started <= by_start.size
+      invariant every at in 0..started { by_start[at].window.start <= now }
+      invariant tracks(reopens, paths, by_start[..started], now)
+
+      close_paths(edit reopens, paths, by_start[started])
+      started += 1
+    }
+
+    next = next_change(reopens, now, by_start.get(started)?.window.start)
+    prove every at in started..by_start.size {
+      next is some(end) and end <= by_start[at].window.start
+    }
+
+    proof nothing_changes(paths, jobs, by_start, started, reopens, now, next)
+    end = next else return found
+    if trouble_at(now, reopens) is some(trouble) {
+      record(edit found, Period { window: Window { start: now, end }, trouble })
+    }
+
+    now = end
+  }
+}
+
+fn close_paths(edit reopens: List<Moment>, paths: [Path], job: Job) {
+  require reopens.size == paths.size
+
+  claim reopens.size == paths.size
+  claim every at in 0..paths.size {
+    reopens[at]
+      == if closes(job, paths[at]) {
+        max((old reopens)[at], job.window.end)
+      } else {
+        (old reopens)[at]
+      }
+  }
+
+  for at, path in paths {
+    if job.closes(path) { reopens[at] = max(reopens[at], job.window.end) }
+  }
+}
+
+// Returns when a path next reopens or a job next starts, or none if all the work is over.
+fn next_change(reopens: [Moment], now: Moment, next_start: Moment?) -> Moment? {
+  claim every moment in reopens { moment <= now or (result is some(next) and next <= moment) }
+  claim if next_start is some(start) { result is some(next) and next <= start }
+  claim if result is some(next) { now < next or result == next_start }
+
+  var next = next_start
+  for moment in reopens {
+    if moment > now { next = min(moment, next else moment) }
+  }
+
+  next
+}
+
+fn trouble_at(now: Moment, reopens: [Moment]) -> Trouble? {
+  claim (result == :outage) == every moment in reopens { now < moment }
+  claim every left: Size {
+    (result == :last_path(left))
+      == (reopens.size > 1
+        and left < reopens.size
+        and every at in 0..reopens.size { (now < reopens[at]) == (at != left) })
+  }
+
+  first_open = reopens.find_where(moment => moment <= now) else return :outage
+  has_backup = reopens[first_open + 1..].any(moment => moment <= now)
+  if has_backup or reopens.size == 1 { none } else { :last_path(first_open) }
+}
+
+// Lengthens the last period if this one carries straight on from it.
+fn record(edit found: List<Period>, period: Period) {
+  proved require are_separate(found),
+    every earlier in found { earlier.window.end <= period.window.start }
+
+  claim are_separate(found) and every each in found { each.window.end <= period.window.end }
+  claim every moment: Moment {
+    every trouble: Trouble {
+      shows(found, trouble, moment)
+        == (shows(old found, trouble, moment)
+          or (trouble == period.trouble and period.window.covers(moment)))
+    }
+  }
+
+  if found.last() is some(last)
+      and last.window.end == period.window.start
+      and last.trouble == period.trouble {
+    window = Window { start: last.window.start, end: period.window.end }
+    found[found.size - 1].window = window
+  } else {
+    found.push(period)
+  }
+}
