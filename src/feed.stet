@@ -1,0 +1,100 @@
+// The partner's feed of planned work. README.md describes its format.
+import error
+import json { Json }
+import settings
+import time
+import web
+import ./notices { Notice }
+import ./windows { Window }
+
+pub type Partner { api: web.Client }
+
+// `unidentified` describes each entry that has no usable id or revision.
+pub data Feed { history: List<Notice> = [], unidentified: List<Text> = [] }
+
+// Reading the feed changes nothing, so a call that fails can simply be made again.
+pub fn configured_partner() -> Partner {
+  url = settings.url("PARTNER_URL") else fail error.other("PARTNER_URL isn't set")
+  var api = web.Client { site: web.site(url), timeout: 30s, retry: web.Retry { max_attempts: 3 } }
+  if settings.has("PARTNER_TOKEN") { api.auth = web.bearer_from_env("PARTNER_TOKEN", url) }
+  Partner { api }
+}
+
+// The last page has to say `"next": null`. If leaving that out ended the feed too, a renamed field
+// would silently hide every page after the first.
+data Page is Json { notices: List<json.RawJson>, next: Text?? }
+
+// Returns all of the feed or fails, since any page could hold the job that causes an outage.
+pub fn Partner.read_feed(self) -> Feed {
+  var feed = Feed {}, followed = Set<Text>()
+  var page = @api.get_json<Page>("/notices")
+  loop {
+    for entry in page.notices { feed.add(entry.text()) }
+    next = page.next else fail error.other("a page doesn't say whether there's another")
+    cursor = next else return feed
+    if not followed.add(cursor) { fail error.other("its pages go round in a circle") }
+    page = @api.get_json<Page>("/notices?cursor={cursor}")
+  }
+}
+
+data Identity is Json { id: Text, revision: Int } where not id.is_blank(), "the id can't be blank"
+
+data Details is Json {
+  status: Text,
+  start: Text?,
+  end: Text?,
+  equipment: List<Text>?,
+  summary: Text?,
+}
+
+// A damaged entry doesn't spoil the others. If it can be identified, it still replaces the
+// revisions before it.
+fn Feed.add(edit self, entry: Str) {
+  position = @history.size + @unidentified.size + 1
+  Identity { id, revision } = read<Identity>(entry) catch e {
+    @unidentified.push("entry {position} of the feed can't be read: {e}")
+    return
+  }
+
+  details = read<Details>(entry) catch e {
+    @history.push(Notice { id, revision, flaw: "can't be read, so it isn't counted: {e}" })
+    return
+  }
+
+  (window, flaw) = details.schedule()
+  equipment = details.equipment else []
+  summary = details.summary else ""
+  @history.push(Notice { id, revision, window, equipment, summary, flaw })
+}
+
+// The partner may add fields, but a field that's given twice is refused.
+fn read<T: Json + Owned>(entry: Str) -> T {
+  json.decode_strict<T>(entry, ignores_unknown_names: true)
+}
+
+// Returns when the work is to be done, if it is, and anything that's wrong with the notice.
+fn Details.schedule(self) -> (Window?, Text?) {
+  if @status == "cancelled" { return (none, none) }
+  if @status == "postponed" and @start is none and @end is none { return (none, none) }
+
+  window = @window() catch e { return (none, "{e.reason}, so it isn't counted") }
+  if @equipment is none | some([]) { return (window, "names no equipment") }
+  if @status == "scheduled" or @status == "postponed" { return (window, none) }
+  (window, "has the unknown status {json.quote(@status)}, so it's counted as going ahead")
+}
+
+data BadDates { reason: Text }
+
+fn Details.window(self) -> Window {
+  start = parse_time(@start, "start")
+  end = parse_time(@end, "end")
+  if end <= start { fail BadDates { reason: "doesn't end after it starts" } }
+  Window { start, end }
+}
+
+fn parse_time(field: Str?, name: Str) -> Moment {
+  text = field else fail BadDates { reason: "has no {name}" }
+  time.parse(text) else fail BadDates {
+    reason: "has {json.quote(text)} as its {name}, which isn't a time with a UTC offset",
+  }
+}

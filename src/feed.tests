@@ -1,0 +1,97 @@
+import ./helpers { hours }
+
+const dates = `"start": "2027-03-01T02:00:00Z", "end": "2027-03-01T00:00:00-04:00"`
+
+// Reads revision 1 of notice A, with these other fields.
+fn notice(fields: Str) -> Notice {
+  var feed = Feed {}
+  feed.add(`{"id": "A", "revision": 1, ` + fields + `}`)
+  expect feed.history.size == 1 and feed.unidentified.is_empty()
+  feed.history[0]
+}
+
+test "scheduled or postponed work has its window, whatever the offset" {
+  status = each("scheduled", "postponed")
+  expect notice(
+    `"status": "` + status + `", "equipment": ["X"], "summary": "Splice", "ship": 7, ` + dates
+  ) == Notice { id: "A", revision: 1, window: hours(2, 4), equipment: ["X"], summary: "Splice" }
+}
+
+test "work that's cancelled, or put off with no dates, has no window" {
+  fields = each(
+    `"status": "cancelled", "start": "TBD"`,
+    `"status": "cancelled", "equipment": null`,
+    `"status": "postponed", "start": null`,
+  )
+  expect notice(fields) == Notice { id: "A", revision: 1 }
+  expect notice(`"status": "cancelled", "equipment": ["X"], ` + dates)
+    == Notice { id: "A", revision: 1, equipment: ["X"] }
+}
+
+test "an unknown status is a flaw, and the work is taken to go ahead" {
+  tentative = notice(`"status": "tentative", "equipment": ["X"], ` + dates)
+  expect tentative.window == hours(2, 4)
+  expect tentative.flaw == `has the unknown status "tentative", so it's counted as going ahead`
+}
+
+expect notice(`"status": "scheduled", ` + dates).flaw == "names no equipment"
+expect notice(`"status": "scheduled", "equipment": [], ` + dates).flaw == "names no equipment"
+
+table Damage | fields: Str                               | flaw: Str {
+  no_dates   | `"status": "scheduled"`                   | "has no start"
+  no_end     | `"status": "postponed", "start": "2027-03-01T02:00:00Z"` | "has no end"
+  no_offset  | `"status": "scheduled", "start": "2027-03-01T02:00:00"` | "isn't a time with a UTC"
+  no_status  | `"summary": "Splice"`                     | "can't be read"
+  wrong_type | `"status": "cancelled", "equipment": "X"` | "can't be read"
+}
+
+test "a notice whose work can't be placed has a flaw and no window" {
+  damage = each(Damage.all)
+  damaged = notice(damage.fields)
+  expect damaged.window is none and damaged.flaw is some(flaw) and flaw.contains(damage.flaw)
+}
+
+test "a window has to end after it starts" {
+  end = each("2027-03-01T02:00:00Z", "2027-03-01T01:00:00Z")
+  damaged = notice(`"status": "scheduled", "start": "2027-03-01T02:00:00Z", "end": "` + end + `"`)
+  expect damaged.window is none
+  expect damaged.flaw == "doesn't end after it starts, so it isn't counted"
+}
+
+test "an entry with no usable id or revision is set aside" {
+  var feed = Feed {}
+  feed.add(each(`7`, `{"id": "A"}`, `{"id": " ", "revision": 1}`, `{"id": "A", "revision": "2"}`))
+  expect feed.history.is_empty() and feed.unidentified.size == 1
+}
+
+fn test_partner() -> Partner {
+  Partner { api: web.Client { site: web.site("https://partner.example") } }
+}
+
+fn page(id: Str, next: Str) -> web.SendResult {
+  entry = `{"id": "` + id + `", "revision": 1, "status": "cancelled"}`
+  web.reply(200, `{"notices": [` + entry + `], "next": ` + next + `}`)
+}
+
+test "every page is read, even after an empty one" {
+  empty = web.reply(200, `{"notices": [], "next": "c"}`)
+  var http = web.FakeHttp { replies: [page("A", `"a&b"`), empty, page("B", "null")] }
+  with Http = edit http {
+    expect test_partner().read_feed().history.map(each_notice => each_notice.id) == ["A", "B"]
+  }
+
+  expect http.sent[1].url == "https://partner.example/notices?cursor=a%26b"
+}
+
+test "a feed that can't be read to its end fails" {
+  second = each(
+    web.reply(500),
+    web.reply(200, `{"notices": [], "next": nu`),
+    web.reply(200, `{"notices": []}`),
+    web.reply(200, `{"next": null}`),
+    page("B", `"a"`),
+  )
+  with Http = web.FakeHttp { replies: [page("A", `"a"`), second, page("C", "null")] } {
+    expect test_partner().read_feed() fails error.Error { .. }
+  }
+}
