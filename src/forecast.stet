@@ -1,0 +1,148 @@
+// What the planned work will do to each circuit and island, and which jobs are responsible.
+import ./inventory { Inventory, Path }
+import ./timeline { Job, Period, Trouble, closes, has_trouble }
+import ./windows { Window }
+
+// `subject` is a position in the inventory's circuits, or in its islands.
+pub data Finding { subject: Size, period: Period, causes: List<Job> }
+
+// Both lists are in order of their starts, and then in the inventory's order.
+pub data Forecast { islands: List<Finding>, circuits: List<Finding> }
+
+pub spec fn reports(findings: [Finding], subject: Int, trouble: Trouble, moment: Moment) -> Bool {
+  any finding in findings {
+    finding.subject == subject
+      and finding.period.trouble == trouble
+      and finding.period.window.covers(moment)
+  }
+}
+
+pub spec fn is_responsible(job: Job, paths: [Path], window: Window) -> Bool {
+  job.window.overlaps(window) and any path in paths { closes(job, path) }
+}
+
+pub spec fn has_right_causes(finding: Finding, paths: [Path], jobs: [Job]) -> Bool {
+  (every job in finding.causes {
+    jobs.has(job) and is_responsible(job, paths, finding.period.window)
+  })
+    and every job in jobs {
+      if is_responsible(job, paths, finding.period.window) { finding.causes.has(job) }
+    }
+}
+
+// Says that the trouble lasts for all of the period, and is put down to the right jobs.
+pub spec fn is_true(finding: Finding, paths: [Path], jobs: [Job]) -> Bool {
+  has_right_causes(finding, paths, jobs) and every moment: Moment {
+    if finding.period.window.covers(moment) {
+      has_trouble(finding.period.trouble, paths, jobs, moment)
+    }
+  }
+}
+
+// Says that none of this subject's trouble is missed.
+pub spec fn is_complete(
+  findings: [Finding],
+  subject: Int,
+  paths: [Path],
+  jobs: [Job],
+  from: Moment,
+) -> Bool {
+  every moment: Moment {
+    every trouble: Trouble {
+      if from <= moment and has_trouble(trouble, paths, jobs, moment) {
+        reports(findings, subject, trouble, moment)
+      }
+    }
+  }
+}
+
+// Leaves out the periods that are over by `from`. One that's under way keeps its real start.
+pub fn forecast(network: Inventory, jobs: [Job], from: Moment) -> Forecast {
+  claim every at, circuit in network.circuits {
+    is_complete(result.circuits, at, circuit.paths, jobs, from)
+  }
+
+  claim every finding in result.circuits {
+    finding.subject < network.circuits.size
+      and is_true(finding, network.circuits[finding.subject].paths, jobs)
+  }
+
+  claim every at, island in network.islands {
+    every moment: Moment {
+      if from <= moment and has_trouble(:outage, island.paths, jobs, moment) {
+        reports(result.islands, at, :outage, moment)
+      }
+    }
+  }
+
+  claim every finding in result.islands {
+    finding.period.trouble is :outage
+      and finding.subject < network.islands.size
+      and is_true(finding, network.islands[finding.subject].paths, jobs)
+  }
+
+  island_findings = survey(network.islands.map(island => island.paths), jobs, from)
+  Forecast {
+    islands: island_findings.filter(finding => finding.period.trouble is :outage),
+    circuits: survey(network.circuits.map(circuit => circuit.paths), jobs, from),
+  }
+}
+
+// `subjects` has the paths of each circuit, or of each island.
+fn survey(subjects: [List<Path>], jobs: [Job], from: Moment) -> List<Finding> {
+  claim every at, paths in subjects { is_complete(result, at, paths, jobs, from) }
+  claim every finding in result {
+    finding.subject < subjects.size and is_true(finding, subjects[finding.subject], jobs)
+  }
+
+  var found = List<Finding>()
+  for subject, paths in subjects {
+    invariant every at in 0..subject { is_complete(found, at, subjects[at], jobs, from) }
+    invariant every finding in found {
+      finding.subject < subjects.size and is_true(finding, subjects[finding.subject], jobs)
+    }
+
+    found.append(findings_for(subject, paths, jobs, from))
+  }
+
+  found.sorted_by(finding => finding.period.window.start)
+}
+
+fn findings_for(subject: Size, paths: [Path], jobs: [Job], from: Moment) -> List<Finding> {
+  require not paths.is_empty()
+
+  claim is_complete(result, subject, paths, jobs, from)
+  claim every finding in result { finding.subject == subject and is_true(finding, paths, jobs) }
+
+  relevant = jobs_on(paths, jobs)
+  prove every moment: Moment {
+    every path in paths {
+      timeline.is_closed(path, relevant, moment) == timeline.is_closed(path, jobs, moment)
+    }
+  }
+
+  remaining = timeline.periods(paths, relevant).filter(period => from < period.window.end)
+  remaining.map(period => Finding { subject, period, causes: jobs_during(period.window, relevant) })
+}
+
+// Returns the jobs that close any of these paths, earliest first.
+fn jobs_on(paths: [Path], jobs: [Job]) -> List<Job> {
+  claim every job in result {
+    jobs.has(job) and any path in paths { closes(job, path) }
+  }
+
+  claim every job in jobs {
+    if any path in paths { closes(job, path) } { result.has(job) }
+  }
+
+  jobs.filter(job => paths.any(path => job.closes(path))).sorted_by(job => job.window.start)
+}
+
+fn jobs_during(window: Window, jobs: [Job]) -> List<Job> {
+  claim every job in result { jobs.has(job) and job.window.overlaps(window) }
+  claim every job in jobs {
+    if job.window.overlaps(window) { result.has(job) }
+  }
+
+  jobs.filter(job => job.window.overlaps(window))
+}
