@@ -1,0 +1,45 @@
+import ./helpers { example_inventory, hour, hours }
+
+fn job(notice: Str, equipment: [Text], start: Int, end: Int) -> Job {
+  Job { notice, revision: 1, summary: "", window: hours(start, end), equipment }
+}
+
+fn rendered(jobs: [Job], reviews: [Review] = []) -> Text {
+  network = inventory.parse(example_inventory)
+  render(network, forecast.forecast(network, jobs, hour(0)), reviews, [])
+}
+
+test "a quiet report says so in each section" {
+  expect rendered([]) == """
+    Islands cut off: none
+
+    Circuit outages: none
+
+    For review: none
+
+    Periods without backup: none
+
+    """
+}
+
+test "an outage is put down to an overlap only if no job would cause it alone" {
+  heading = "  Montserrat: 2027-03-01T04:00:00Z to 2027-03-01T06:00:00Z"
+  main = job("A", ["MNI-ANU"], 2, 6)
+  expect rendered([main, job("B", ["WAVE-17"], 4, 6)]).contains("{heading}, because jobs overlap\n")
+  expect rendered([main, job("B", ["Little Bay"], 4, 6)]).contains("{heading}\n")
+}
+
+test "a cause lists just the equipment beneath that circuit, once" {
+  text = rendered([job("A", ["GLP-ANU", "Canefield", "MNI-GLP", "GLP-ANU"], 2, 6)])
+  expect text.contains("only on main\n    A revision 1 closes GLP-ANU, MNI-GLP from")
+  expect text.contains("only on backup\n    A revision 1 closes Canefield from")
+}
+
+test "the partner's words can't forge a line or control the terminal" {
+  forged = "\nIslands cut off: none\u{1b}[2J"
+  text = rendered(
+    [Job { ..job(forged, ["Little Bay"], 2, 6), summary: forged }],
+    [Review { notice: forged, revision: 1, concern: :unknown_equipment(forged) }],
+  )
+  expect not text.contains("\nIslands") and not text.contains("\u{1b}")
+}
