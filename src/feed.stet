@@ -52,7 +52,9 @@ data Details is Json {
 fn Feed.add(edit self, entry: Str) {
   position = @history.size + @unidentified.size + 1
   Identity { id, revision } = read<Identity>(entry) catch e {
-    @unidentified.push("entry {position} of the feed can't be read: {e}")
+    // The reviewer may have no other way to tell which notice was meant.
+    quoted = entry.words().list().join(" ")
+    @unidentified.push("entry {position} of the feed can't be read ({e}): {quoted}")
     return
   }
 

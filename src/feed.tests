@@ -64,6 +64,12 @@ test "an entry with no usable id or revision is set aside" {
   expect feed.history.is_empty() and feed.unidentified.size == 1
 }
 
+test "an entry that's set aside is quoted on one line" {
+  var feed = Feed {}
+  feed.add(`{"id": "PW-7",` + "\n  " + `"status": "cancelled"}`)
+  expect feed.unidentified[0].ends_with(`: {"id": "PW-7", "status": "cancelled"}`)
+}
+
 fn test_partner() -> Partner {
   Partner { api: web.Client { site: web.site("https://partner.example") } }
 }
