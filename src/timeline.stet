@@ -104,6 +104,29 @@ pub fn periods(paths: [Path], jobs: [Job]) -> List<Period> {
   }
 }
 
+// Customers are never told that they have a backup when it lands at the same closed station.
+pub proof fn shared_station_is_an_outage(
+  paths: [Path],
+  jobs: [Job],
+  job: Job,
+  station: Text,
+  moment: Moment,
+) {
+  require not paths.is_empty(), every path in paths { path.equipment.has(station) }
+  require jobs.has(job), job.equipment.has(station), job.window.covers(moment)
+
+  claim shows(periods(paths, jobs), :outage, moment)
+}
+
+// Nobody is warned of an outage between two jobs that were planned back to back to avoid one.
+pub proof fn back_to_back_is_no_outage(paths: [Path], first: Job, second: Job, moment: Moment) {
+  require not paths.is_empty(), first.window.end == second.window.start
+  require any path in paths { not closes(first, path) }
+  require any path in paths { not closes(second, path) }
+
+  claim not shows(periods(paths, [first, second]), :outage, moment)
+}
+
 fn close_paths(edit reopens: List<Moment>, paths: [Path], job: Job) {
   require reopens.size == paths.size
 
