@@ -98,9 +98,6 @@ fn survey(subjects: [List<Path>], jobs: [Job], from: Moment) -> List<Finding> {
   var found = List<Finding>()
   for subject, paths in subjects {
     invariant every at in 0..subject { is_complete(found, at, subjects[at], jobs, from) }
-    invariant every finding in found {
-      finding.subject < subjects.size and is_true(finding, subjects[finding.subject], jobs)
-    }
 
     found.append(findings_for(subject, paths, jobs, from))
   }

@@ -67,12 +67,9 @@ pub fn periods(paths: [Path], jobs: [Job]) -> List<Period> {
 
   // For each path, this is the latest end of the jobs on it that have started.
   var reopens = List.filled(paths.size, now), started = 0
-  prove every job in jobs { now <= job.window.start }
   loop {
-    invariant 0 <= started <= by_start.size
-    invariant every at in 0..started { by_start[at].window.start <= now }
+    // `found` is exactly the trouble before `now`, and `reopens` carries what's needed after it.
     invariant tracks(reopens, paths, by_start[..started], now)
-    invariant are_separate(found) and every period in found { period.window.end <= now }
     invariant every moment: Moment {
       every trouble: Trouble {
         shows(found, trouble, moment)
@@ -82,17 +79,12 @@ pub fn periods(paths: [Path], jobs: [Job]) -> List<Period> {
 
     while started < by_start.size and by_start[started].window.start <= now {
       invariant 0 <= started <= by_start.size
-      invariant every at in 0..started { by_start[at].window.start <= now }
-      invariant tracks(reopens, paths, by_start[..started], now)
 
       close_paths(edit reopens, paths, by_start[started])
       started += 1
     }
 
     next = next_change(reopens, now, by_start.get(started)?.window.start)
-    prove every at in started..by_start.size {
-      next is some(end) and end <= by_start[at].window.start
-    }
 
     proof nothing_changes(paths, jobs, by_start, started, reopens, now, next)
     end = next else return found

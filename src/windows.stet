@@ -8,10 +8,5 @@ pub fn Window.overlaps(self, other: Window) -> Bool {
   claim result == any moment: Moment { @covers(moment) and other.covers(moment) }
   claim if @end == other.start or other.end == @start { not result }
 
-  spec later_start = max(@start, other.start)
-  prove if @start < other.end and other.start < @end {
-    @covers(later_start) and other.covers(later_start)
-  }
-
   @start < other.end and other.start < @end
 }
