@@ -20,3 +20,20 @@
 5. A notice that names unknown equipment is always raised for review.
 6. Each period names all of the notices that are responsible for it, and no others.
 7. A feed that couldn't be read to its end never passes for an all-clear.
+
+## Other rules
+- Names of equipment and islands match whatever their case and surrounding spaces. Notice ids match exactly.
+- A notice that names unknown equipment still closes the known equipment that it names.
+- Work on a lease closes only that lease, and not the cables beneath it.
+- A circuit with one path is never listed as without backup, since it never had one.
+- A period that's under way is shown from its real start.
+- An outage is one period for as long as it lasts. A period without backup ends when the remaining path changes.
+- An outage is marked "because jobs overlap" if none of its jobs closes every path alone.
+- Different versions of one revision are raised for review, and all of them count. Exact repeats count once.
+- A notice with an unknown status is raised for review, and counts as going ahead.
+- Dated work that names no equipment is raised for review.
+- A latest revision with unusable dates or fields is raised for review and closes nothing. It still replaces the earlier ones.
+- An entry with no usable id or revision is quoted for review, and replaces nothing.
+- The feed may have extra fields. The inventory is refused for an extra field, a repeated name or a name that it doesn't define.
+- Whether a path's cables join up end to end isn't checked, since there may be links over land between them.
+- A page is tried up to three times, for 30 seconds each, and may be up to 16 MiB, the HTTP client's default. Redirects aren't followed.
