@@ -43,7 +43,7 @@ data Details is Json {
   status: Text,
   start: Text?,
   end: Text?,
-  equipment: List<Text>?,
+  equipment: List<Text> = [],
   summary: Text?,
 }
 
@@ -51,27 +51,24 @@ data Details is Json {
 // revisions before it.
 fn Feed.add(edit self, entry: Str) {
   position = @history.size + @unidentified.size + 1
-  Identity { id, revision } = read<Identity>(entry) catch e {
+
+  // The id is read strictly, so that two damaged ones can't be taken for the same notice.
+  identity = json.decode_strict<Identity>(entry, ignores_unknown_names: true) catch e {
     // The reviewer may have no other way to tell which notice was meant.
     quoted = entry.words().list().join(" ")
     @unidentified.push("entry {position} of the feed can't be read ({e}): {quoted}")
     return
   }
 
-  details = read<Details>(entry) catch e {
+  Identity { id, revision } = identity
+  details = json.decode<Details>(entry) catch e {
     @history.push(Notice { id, revision, flaw: "can't be read, so it isn't counted: {e}" })
     return
   }
 
   (window, flaw) = details.schedule()
-  equipment = details.equipment else []
   summary = details.summary else ""
-  @history.push(Notice { id, revision, window, equipment, summary, flaw })
-}
-
-// The partner may add fields, but a field that's given twice is refused.
-fn read<T: Json + Owned>(entry: Str) -> T {
-  json.decode_strict<T>(entry, ignores_unknown_names: true)
+  @history.push(Notice { id, revision, window, equipment: details.equipment, summary, flaw })
 }
 
 // Returns when the work is to be done, if it is, and anything that's wrong with the notice.
@@ -80,7 +77,7 @@ fn Details.schedule(self) -> (Window?, Text?) {
   if @status == "postponed" and @start is none and @end is none { return (none, none) }
 
   window = @window() catch e { return (none, "{e.reason}, so it isn't counted") }
-  if @equipment is none | some([]) { return (window, "names no equipment") }
+  if @equipment.is_empty() { return (window, "names no equipment") }
   if @status == "scheduled" or @status == "postponed" { return (window, none) }
   (window, "has the unknown status {json.quote(@status)}, so it's counted as going ahead")
 }

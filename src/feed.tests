@@ -28,6 +28,11 @@ test "work that's cancelled, or put off with no dates, has no window" {
     == Notice { id: "A", revision: 1, equipment: ["X"] }
 }
 
+test "a summary that was cut inside an emoji doesn't hide the work" {
+  cut = notice(`"status": "scheduled", "equipment": ["X"], "summary": "Splice \ud83d", ` + dates)
+  expect cut.window == hours(2, 4) and cut.flaw is none
+}
+
 test "an unknown status is a flaw, and the work is taken to go ahead" {
   tentative = notice(`"status": "tentative", "equipment": ["X"], ` + dates)
   expect tentative.window == hours(2, 4)
@@ -37,12 +42,13 @@ test "an unknown status is a flaw, and the work is taken to go ahead" {
 expect notice(`"status": "scheduled", ` + dates).flaw == "names no equipment"
 expect notice(`"status": "scheduled", "equipment": [], ` + dates).flaw == "names no equipment"
 
-table Damage | fields: Str                               | flaw: Str {
-  no_dates   | `"status": "scheduled"`                   | "has no start"
-  no_end     | `"status": "postponed", "start": "2027-03-01T02:00:00Z"` | "has no end"
-  no_offset  | `"status": "scheduled", "start": "2027-03-01T02:00:00"` | "isn't a time with a UTC"
-  no_status  | `"summary": "Splice"`                     | "can't be read"
-  wrong_type | `"status": "cancelled", "equipment": "X"` | "can't be read"
+table Damage   | fields: Str                                    | flaw: Str {
+  no_dates     | `"status": "scheduled"`                        | "has no start"
+  no_end       | `"status": "postponed", "start": "2027-03-01T02:00:00Z"` | "has no end"
+  no_offset    | `"status": "scheduled", "start": "2027-03-01T02:00:00"` | "isn't a time with a UTC"
+  no_status    | `"summary": "Splice"`                          | "can't be read"
+  two_statuses | `"status": "scheduled", "status": "cancelled"` | "can't be read"
+  wrong_type   | `"status": "cancelled", "equipment": "X"`      | "can't be read"
 }
 
 test "a notice whose work can't be placed has a flaw and no window" {
