@@ -1,6 +1,6 @@
 // What the planned work will do to each circuit and island, and which jobs are responsible.
 import ./inventory { Inventory, Path }
-import ./timeline { Job, Period, Trouble, closes, has_trouble }
+import ./timeline { Job, Period, Trouble, closes, has_trouble, is_whole }
 import ./windows { Window }
 
 // `subject` is a position in the inventory's circuits, or in its islands.
@@ -30,13 +30,34 @@ pub spec fn has_right_causes(finding: Finding, paths: [Path], jobs: [Job]) -> Bo
     }
 }
 
-// Says that the trouble lasts for all of the period, and is put down to the right jobs.
+// Says that the trouble lasts for just this period, and is put down to the right jobs.
 pub spec fn is_true(finding: Finding, paths: [Path], jobs: [Job]) -> Bool {
-  has_right_causes(finding, paths, jobs) and every moment: Moment {
-    if finding.period.window.covers(moment) {
-      has_trouble(finding.period.trouble, paths, jobs, moment)
+  has_right_causes(finding, paths, jobs)
+    and is_whole(finding.period, paths, jobs)
+    and every moment: Moment {
+      if finding.period.window.covers(moment) {
+        has_trouble(finding.period.trouble, paths, jobs, moment)
+      }
     }
+}
+
+// Periods go by their starts, and then by the inventory's order. One subject's never overlap.
+pub spec fn comes_before(first: Finding, second: Finding) -> Bool {
+  if first.subject == second.subject {
+    first.period.window.end <= second.period.window.start
+  } else if first.subject < second.subject {
+    first.period.window.start <= second.period.window.start
+  } else {
+    first.period.window.start < second.period.window.start
   }
+}
+
+// Says that the findings are in order, that none is repeated, and that none is over by `from`.
+pub spec fn is_timetable(findings: [Finding], from: Moment) -> Bool {
+  (every finding in findings { from < finding.period.window.end })
+    and every later in 0..findings.size {
+      every at in 0..later { comes_before(findings[at], findings[later]) }
+    }
 }
 
 // Says that none of this subject's trouble is missed.
@@ -81,6 +102,8 @@ pub fn forecast(network: Inventory, jobs: [Job], from: Moment) -> Forecast {
       and is_true(finding, network.islands[finding.subject].paths, jobs)
   }
 
+  claim is_timetable(result.circuits, from) and is_timetable(result.islands, from)
+
   island_findings = survey(network.islands.map(island => island.paths), jobs, from)
   Forecast {
     islands: island_findings.filter(finding => finding.period.trouble is :outage),
@@ -95,9 +118,21 @@ fn survey(subjects: [List<Path>], jobs: [Job], from: Moment) -> List<Finding> {
     finding.subject < subjects.size and is_true(finding, subjects[finding.subject], jobs)
   }
 
+  claim is_timetable(result, from)
+
   var found = List<Finding>()
   for subject, paths in subjects {
     invariant every at in 0..subject { is_complete(found, at, subjects[at], jobs, from) }
+    invariant every finding in found {
+      finding.subject < subject and from < finding.period.window.end
+    }
+
+    invariant every later in 0..found.size {
+      every at in 0..later {
+        found[at].subject < found[later].subject
+          or (found[at].subject == found[later].subject and comes_before(found[at], found[later]))
+      }
+    }
 
     found.append(findings_for(subject, paths, jobs, from))
   }
@@ -110,6 +145,7 @@ fn findings_for(subject: Size, paths: [Path], jobs: [Job], from: Moment) -> List
 
   claim is_complete(result, subject, paths, jobs, from)
   claim every finding in result { finding.subject == subject and is_true(finding, paths, jobs) }
+  claim is_timetable(result, from)
 
   relevant = jobs_on(paths, jobs)
   prove every moment: Moment {

@@ -43,3 +43,13 @@ test "a period that's under way is reported whole, and one that's over isn't" {
   expect cause_names(under_way.circuits) == ["A+B"]
   expect example_forecast(jobs, from: 6) == Forecast { islands: [], circuits: [] }
 }
+
+test "periods go by their starts, and those that tie by the inventory's order" {
+  result = example_forecast([
+    job("A", "MNI-ANU", 5, 9),
+    job("B", "WAVE-22", 5, 6),
+    job("C", "DMA-GLP", 1, 2),
+  ])
+  expect result.circuits.map(finding => (finding.period.window, finding.subject))
+    == [(hours(1, 2), 1), (hours(5, 9), 0), (hours(5, 6), 1), (hours(5, 6), 2)]
+}

@@ -39,12 +39,21 @@ pub spec fn shows(periods: [Period], trouble: Trouble, moment: Moment) -> Bool {
   any period in periods { period.trouble == trouble and period.window.covers(moment) }
 }
 
-// Says that the periods are in order, and that none could be joined to the next.
+// Says that the periods are in order, and that no two could be joined.
 pub spec fn are_separate(periods: [Period]) -> Bool {
-  every at in 1..periods.size {
-    periods[at - 1].window.end < periods[at].window.start
-      or (periods[at - 1].window.end == periods[at].window.start
-        and periods[at - 1].trouble != periods[at].trouble)
+  every later in 0..periods.size {
+    every at in 0..later {
+      periods[at].window.end < periods[later].window.start
+        or (periods[at].window.end == periods[later].window.start
+          and periods[at].trouble != periods[later].trouble)
+    }
+  }
+}
+
+// Says that the trouble hadn't begun just before the period, and doesn't go on after it.
+pub spec fn is_whole(period: Period, paths: [Path], jobs: [Job]) -> Bool {
+  every moment: Moment {
+    if period.window.borders(moment) { not has_trouble(period.trouble, paths, jobs, moment) }
   }
 }
 
@@ -59,6 +68,7 @@ pub fn periods(paths: [Path], jobs: [Job]) -> List<Period> {
   }
 
   claim are_separate(result)
+  claim every period in result { is_whole(period, paths, jobs) }
 
   by_start = jobs.sorted_by(job => job.window.start)
   var found = List<Period>()
