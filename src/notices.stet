@@ -25,6 +25,8 @@ pub fn latest(history: [Notice]) -> List<Notice> {
     if is_latest(notice, history) { result.has(notice) }
   }
 
+  claim result.all_distinct(notice => notice)
+
   highest = highest_revisions(history)
   var kept = Set<Notice>()
   for notice in history {

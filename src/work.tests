@@ -42,3 +42,16 @@ test "conflicting versions are raised, and both count" {
 }
 
 expect joined([planned(["MNI-ANU"]), planned(["MNI-ANU"])]).reviews.is_empty()
+
+test "a conflict in an old revision, or between two notices, isn't raised" {
+  rival = planned(["WAVE-17"])
+  expect joined([planned(["MNI-ANU"]), rival, Notice { ..rival, revision: 2 }]).reviews.is_empty()
+  expect joined([planned(["MNI-ANU"]), Notice { ..rival, id: "a" }]).reviews.is_empty()
+}
+
+test "a conflicting cancellation doesn't call off the work, whichever comes first" {
+  cancelled = Notice { id: "A", revision: 1 }
+  history = [planned(["MNI-ANU"]), cancelled]
+  work = joined(if each(true, false) { history.reversed() } else { history })
+  expect concerns(work) == [:conflicting_versions] and work.jobs.size == 1
+}
