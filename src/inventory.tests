@@ -17,6 +17,12 @@ test "equipment is found by its id or an alias, in any case" {
   expect catalog.find("Little") is none and catalog.find("MNI-1") is none
 }
 
+test "a name matches however its accents were typed, but not without them" {
+  catalog = parse(example_inventory.replace("Baillif", "Sainte-Th\u{e9}r\u{e8}se")).catalog
+  expect catalog.find("\u{a0}SAINTE-THE\u{301}RE\u{300}SE") == "Sainte-Th\u{e9}r\u{e8}se"
+  expect catalog.find("Sainte-Therese") is none and catalog.find("") is none
+}
+
 test "a path may go by an alias" {
   edited = example_inventory
     .replace(`{"id": "WAVE-17",`, `{"id": "WAVE-17", "aliases": ["SVC-9"],`)
@@ -42,6 +48,9 @@ table Mistake      | right: Str                               | wrong: Str      
   lease_on_lease   | `["DMA-ANU"]`                            | `["WAVE-17"]`     | "WAVE-22 names WAVE-17, which isn't a cable"
   repeated_id      | `"id": "WAVE-22"`                        | `"id": "dma-anu"` | "the name dma-anu is used twice"
   repeated_alias   | `CLS-ANU-1`                              | `CLS-MNI-1`       | "the name CLS-MNI-1 is used twice"
+  alias_of_an_id   | `CLS-ANU-1`                              | `little bay`      | "the name little bay is used twice"
+  id_of_an_alias   | `CLS-ANU-1`                              | `wave-22`         | "the name WAVE-22 is used twice"
+  leased_station   | `["DMA-ANU"]`                            | `["Baillif"]`     | "WAVE-22 names Baillif, which isn't a cable"
   repeated_circuit | `DMA-2`                                  | `DMA-1`           | "there are two circuits called DMA-1"
   repeated_path    | `backup`                                 | `main`            | "MNI-1 has two paths called main"
   no_paths         | `[{"name": "main", "via": ["WAVE-22"]}]` | `[]`              | "can't be empty"
