@@ -38,6 +38,13 @@ test "an island has the paths of all its circuits, however they spell it" {
   expect islands[1].paths.map(path => path.name) == ["DMA-1/main", "DMA-1/backup", "DMA-2/main"]
 }
 
+test "an island has only its own circuits, even if another's is listed between them" {
+  edited =
+    example_inventory.replace(`College", "island": "Dominica"`, `College", "island": "Montserrat"`)
+  expect parse(edited).islands.map(island => island.paths.map(path => path.name))
+    == [["MNI-1/main", "MNI-1/backup", "DMA-2/main"], ["DMA-1/main", "DMA-1/backup"]]
+}
+
 table Mistake      | right: Str                               | wrong: Str        | message: Str {
   unknown_via      | `["WAVE-17"]`                            | `["WAVE-71"]`     | "MNI-1 names WAVE-71, which isn't a station, a"
   empty_via        | `["WAVE-17"]`                            | `[]`              | "can't be empty"
