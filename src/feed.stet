@@ -47,16 +47,71 @@ data Details is Json {
   summary: Text?,
 }
 
+spec fn is_identified(entry: Str) -> Bool {
+  json.decode_strict<Identity>(entry, ignores_unknown_names: true) succeeds
+}
+
+// Says that the notice is what this entry says, or else is flawed and closes nothing.
+spec fn is_read_from(notice: Notice, entry: Str) -> Bool {
+  json.decode_strict<Identity>(entry, ignores_unknown_names: true) returns identity
+    and notice.id == identity.id
+    and notice.revision == identity.revision
+    and if json.decode<Details>(entry) returns details {
+      notice.equipment == details.equipment
+        and notice.summary == (details.summary else "")
+        and details.is_planned_for(notice.window)
+        and (notice.flaw is none) == details.is_sound()
+    } else {
+      notice.window is none and notice.flaw is not none
+    }
+}
+
+// A cancellation closes nothing. Any other work that has dates keeps them, whatever its status.
+spec fn Details.is_planned_for(self, window: Window?) -> Bool {
+  if @status != "cancelled" and @has_dates() {
+    window is some(dates) and dates.start == time_in(@start) and dates.end == time_in(@end)
+  } else {
+    window is none
+  }
+}
+
+spec fn Details.is_sound(self) -> Bool {
+  is_placed = @has_dates() and not @equipment.is_empty()
+  match @status {
+    "cancelled" => true
+    "scheduled" => is_placed
+    "postponed" => is_placed or (@start is none and @end is none)
+    else => false
+  }
+}
+
+spec fn Details.has_dates(self) -> Bool {
+  time_in(@start) is some(start) and time_in(@end) is some(end) and start < end
+}
+
+spec fn time_in(field: Text?) -> Moment? { time.parse(try field) }
+
 // A damaged entry doesn't spoil the others. If it can be identified, it still replaces the
 // revisions before it.
 fn Feed.add(edit self, entry: Str) {
+  claim if is_identified(entry) {
+    @unidentified == old @unidentified
+      and @history.size == old @history.size + 1
+      and (old @history).is_prefix_of(@history)
+      and is_read_from(@history[@history.size - 1], entry)
+  } else {
+    @history == old @history
+      and @unidentified.size == old @unidentified.size + 1
+      and (old @unidentified).is_prefix_of(@unidentified)
+      and @unidentified[@unidentified.size - 1].ends_with(on_one_line(entry))
+  }
+
   position = @history.size + @unidentified.size + 1
 
   // The id is read strictly, so that two damaged ones can't be taken for the same notice.
   identity = json.decode_strict<Identity>(entry, ignores_unknown_names: true) catch e {
     // The reviewer may have no other way to tell which notice was meant.
-    quoted = entry.words().list().join(" ")
-    @unidentified.push("entry {position} of the feed can't be read ({e}): {quoted}")
+    @unidentified.push("entry {position} of the feed can't be read ({e}): {on_one_line(entry)}")
     return
   }
 
@@ -71,8 +126,12 @@ fn Feed.add(edit self, entry: Str) {
   @history.push(Notice { id, revision, window, equipment: details.equipment, summary, flaw })
 }
 
+fn on_one_line(entry: Str) -> Text { entry.words().list().join(" ") }
+
 // Returns when the work is to be done, if it is, and anything that's wrong with the notice.
 fn Details.schedule(self) -> (Window?, Text?) {
+  claim @is_planned_for(result.0) and (result.1 is none) == @is_sound()
+
   if @status == "cancelled" { return (none, none) }
   if @status == "postponed" and @start is none and @end is none { return (none, none) }
 

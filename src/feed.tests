@@ -33,6 +33,12 @@ test "a summary that was cut inside an emoji doesn't hide the work" {
   expect cut.window == hours(2, 4) and cut.flaw is none
 }
 
+test "work may last from the first year to the last" {
+  ages = `"start": "0001-01-01T00:00:00Z", "end": "9999-12-31T23:59:59Z"`
+  endless = notice(`"status": "scheduled", "equipment": ["X"], ` + ages)
+  expect endless.flaw is none and endless.window is some(window) and window.overlaps(hours(2, 4))
+}
+
 test "an unknown status is a flaw, and the work is taken to go ahead" {
   tentative = notice(`"status": "tentative", "equipment": ["X"], ` + dates)
   expect tentative.window == hours(2, 4)
@@ -68,6 +74,25 @@ test "an entry with no usable id or revision is set aside" {
   var feed = Feed {}
   feed.add(each(`7`, `{"id": "A"}`, `{"id": " ", "revision": 1}`, `{"id": "A", "revision": "2"}`))
   expect feed.history.is_empty() and feed.unidentified.size == 1
+}
+
+test "an id or a revision that could be read in two ways isn't guessed at" {
+  var feed = Feed {}
+  identity = each(
+    `"id": "A\ud83d", "revision": 1`,
+    `"id": "A", "id": "B", "revision": 1`,
+    `"id": "A", "revision": 1, "revision": 2`,
+    `"id": "A", "revision": 1.5`,
+    `"id": "A", "revision": 9223372036854775808`,
+  )
+  feed.add(`{` + identity + `, "status": "cancelled"}`)
+  expect feed.history.is_empty() and feed.unidentified.size == 1
+}
+
+test "an entry that's set aside is numbered among all of the entries" {
+  var feed = Feed {}
+  for entry in [`7`, `{"id": "A", "revision": 1}`, `null`] { feed.add(entry) }
+  expect feed.unidentified.map(line => line.first_bytes(8)) == ["entry 1 ", "entry 3 "]
 }
 
 test "an entry that's set aside is quoted on one line" {
