@@ -24,17 +24,84 @@ pub fn configured_partner() -> Partner {
 // would silently hide every page after the first.
 data Page is Json { notices: List<json.RawJson>, next: Text?? }
 
+// Says that the entry is among the notices, or is quoted for review if it can't be identified.
+spec fn Feed.has_entry(self, entry: Str) -> Bool {
+  if is_identified(entry) {
+    any notice in @history { is_read_from(notice, entry) }
+  } else {
+    any line in @unidentified { line.ends_with(on_one_line(entry)) }
+  }
+}
+
+// This and `invents_nothing` are about the pages that have been fetched so far.
+spec fn Feed.loses_nothing(self) -> Bool {
+  every Partner.page(_, _) returned page {
+    every entry in page.notices { @has_entry(entry.text()) }
+  }
+}
+
+spec fn Feed.invents_nothing(self) -> Bool {
+  (every notice in @history {
+    any Partner.page(_, _) returned page {
+      any entry in page.notices { is_read_from(notice, entry.text()) }
+    }
+  })
+    and (@unidentified.is_empty()
+      or any Partner.page(_, _) returned page {
+        any entry in page.notices { not is_identified(entry.text()) }
+      })
+}
+
 // Returns all of the feed or fails, since any page could hold the job that causes an outage.
 pub fn Partner.read_feed(self) -> Feed {
-  var feed = Feed {}, followed = Set<Text>()
-  var page = @api.get_json<Page>("/notices")
-  loop {
-    for entry in page.notices { feed.add(entry.text()) }
-    next = page.next else fail error.other("a page doesn't say whether there's another")
-    cursor = next else return feed
-    if not followed.add(cursor) { fail error.other("its pages go round in a circle") }
-    page = @api.get_json<Page>("/notices?cursor={cursor}")
+  // It starts at the first page, follows each cursor, and only stops where it's told to.
+  claim before Partner.page(_, cursor) {
+    if cursor is some(given) {
+      last Partner.page returned page and page.next == some(some(given))
+    } else {
+      not Partner.page called
+    }
   }
+
+  claim if succeeds {
+    Partner.page never failed and last Partner.page returned page and page.next == some(none)
+  }
+
+  claim if succeeds { result.loses_nothing() and result.invents_nothing() }
+
+  var feed = Feed {}, followed = Set<Text>(), cursor: Text? = none
+  loop {
+    invariant feed.loses_nothing()
+    invariant feed.invents_nothing()
+
+    page = @page(cursor)
+    feed.add_page(page)
+    cursor = page.next else fail error.other("a page doesn't say whether there's another")
+    next = cursor else return feed
+    if not followed.add(next) { fail error.other("its pages go round in a circle") }
+  }
+}
+
+fn Partner.page(self, cursor: Text?) -> Page {
+  claim if succeeds {
+    any web.Client.get_json<Page>(_, _) returned page { identical(page, result) }
+  }
+
+  given = cursor else return @api.get_json<Page>("/notices")
+  @api.get_json<Page>("/notices?cursor={given}")
+}
+
+fn Feed.add_page(edit self, page: Page) {
+  claim (old @history).is_prefix_of(@history) and (old @unidentified).is_prefix_of(@unidentified)
+  claim every entry in page.notices { @has_entry(entry.text()) }
+  claim every notice in @history {
+    (old @history).has(notice) or any entry in page.notices { is_read_from(notice, entry.text()) }
+  }
+
+  claim @unidentified == old @unidentified
+    or any entry in page.notices { not is_identified(entry.text()) }
+
+  for entry in page.notices { @add(entry.text()) }
 }
 
 data Identity is Json { id: Text, revision: Int } where not id.is_blank(), "the id can't be blank"

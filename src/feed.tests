@@ -120,9 +120,22 @@ test "every page is read, even after an empty one" {
   expect http.sent[1].url == "https://partner.example/notices?cursor=a%26b"
 }
 
+test "an empty cursor is followed, since only null ends the feed" {
+  var http = web.FakeHttp { replies: [page("A", `""`), page("B", "null")] }
+  with Http = edit http { expect test_partner().read_feed().history.size == 2 }
+  expect http.sent.map(request => request.url)
+    == ["https://partner.example/notices", "https://partner.example/notices?cursor="]
+}
+
 test "a feed that can't be read to its end fails" {
   second = each(
     web.reply(500),
+    web.reply(204),
+    web.reply(302),
+    web.reply(404),
+    web.reply(200, `{"notices": null, "next": null}`),
+    web.reply(200, `{"notices": [], "next": 2}`),
+    web.reply(200, `{"notices": [], "next": "c", "next": null}`),
     web.reply(200, `{"notices": [], "next": nu`),
     web.reply(200, `{"notices": []}`),
     web.reply(200, `{"next": null}`),
