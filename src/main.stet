@@ -57,7 +57,7 @@ fn run(options: Options) -> Outcome {
 
   planned = work.join(received.history, network.catalog)
   expected = forecast.forecast(network, planned.jobs, options.from?.moment() else Clock.now())
-  text = report.render(network, expected, planned.reviews, received.unidentified)
+  text = report.Report(network, expected, planned.reviews, received.unidentified).text()
   io.write_stdout(text) catch e {
     fail Failure { outcome: :output_lost, message: "the report is incomplete: {e}" }
   }

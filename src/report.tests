@@ -1,4 +1,5 @@
 import ./helpers { example_inventory, hour, hours }
+import ./work { Concern }
 
 fn job(notice: Str, equipment: [Text], start: Int, end: Int) -> Job {
   Job { notice, revision: 1, summary: "", window: hours(start, end), equipment }
@@ -6,7 +7,7 @@ fn job(notice: Str, equipment: [Text], start: Int, end: Int) -> Job {
 
 fn rendered(jobs: [Job], reviews: [Review] = []) -> Text {
   network = inventory.parse(example_inventory)
-  render(network, forecast.forecast(network, jobs, hour(0)), reviews, [])
+  Report(network, forecast.forecast(network, jobs, hour(0)), reviews, []).text()
 }
 
 test "a quiet report says so in each section" {
@@ -42,4 +43,17 @@ test "the partner's words can't forge a line or control the terminal" {
     [Review { notice: forged, revision: 1, concern: :unknown_equipment(forged) }],
   )
   expect not text.contains("\nIslands") and not text.contains("\u{1b}")
+}
+
+test "each reason for review is put in words" {
+  reviews = [Concern.unknown_equipment(`a"b`), :conflicting_versions, :flaw("has no end")].map(
+    concern => Review { notice: "A", revision: 2, concern }
+  )
+  expect rendered([], reviews).contains("""
+    For review: 3
+      A revision 2 names unknown equipment "a\\"b"
+      A revision 2 came in different versions, so all of them are counted
+      A revision 2 has no end
+
+    """)
 }
