@@ -6,11 +6,9 @@ import cli
 import io
 import system
 import time
+import ./assessment { Outcome, assess }
 import ./feed
-import ./forecast
 import ./inventory
-import ./report
-import ./work
 
 // Finds the hours when a partner's maintenance would leave circuits or islands with no path.
 data Options {
@@ -20,18 +18,15 @@ data Options {
 
 Options is cli.Cli { inventory as "INVENTORY", from as "--from TIME" }
 
-table Outcome  | exit_code: u8 {
-  no_outage    | 0
-  outage       | 1
-  bad_input    | 2
-  feed_unread  | 3
-  needs_review | 4
-  output_lost  | 5
-}
-
 type Failure { outcome: Outcome, message: Text }
 
 fn read_inventory(path: Path) -> inventory.Inventory {
+  claim if succeeds {
+    any io.read(from, _) returned source {
+      from == path and identical(inventory.parse(source), result)
+    }
+  }
+
   source = io.read(path) catch e { fail Failure { outcome: :bad_input, message: "{e}" } }
   inventory.parse(source) catch e {
     fail Failure { outcome: :bad_input, message: "the inventory is invalid: {e.reason}" }
@@ -42,6 +37,21 @@ fn run(options: Options) -> Outcome {
   // Nothing is reported unless all of the feed has been read.
   claim before io.write_stdout(_) { feed.Partner.read_feed returned _ }
   claim if succeeds { feed.Partner.read_feed returned _ }
+
+  // It prints the whole report on what was read, and nothing else, and returns that outcome.
+  claim before assess(network, received, from) {
+    (last read_inventory returned parsed and identical(parsed, network))
+      and (last feed.Partner.read_feed returned fetched and identical(fetched, received))
+      and if options.from is some(chosen) { from == chosen.moment() }
+  }
+
+  claim if succeeds {
+    last assess returned assessed
+      and io.printed() == assessed.report.text()
+      and result == assessed.outcome
+  }
+
+  claim if fails Failure(failure) { failure.outcome is :bad_input | :feed_unread | :output_lost }
 
   network = read_inventory(options.inventory.path())
   partner = feed.configured_partner() catch e {
@@ -55,22 +65,22 @@ fn run(options: Options) -> Outcome {
     }
   }
 
-  planned = work.join(received.history, network.catalog)
-  expected = forecast.forecast(network, planned.jobs, options.from?.moment() else Clock.now())
-  text = report.Report(network, expected, planned.reviews, received.unidentified).text()
-  io.write_stdout(text) catch e {
+  assessed = assess(network, received, options.from?.moment() else Clock.now())
+  io.write_stdout(assessed.report.text()) catch e {
     fail Failure { outcome: :output_lost, message: "the report is incomplete: {e}" }
   }
 
-  if expected.circuits.any(finding => finding.period.trouble is :outage) { return :outage }
-  if planned.reviews.is_empty() and received.unidentified.is_empty() {
-    :no_outage
-  } else {
-    :needs_review
-  }
+  assessed.outcome
 }
 
 fn main() -> u8 {
+  // A run that failed never exits as if it had reported. These are the codes in README.md.
+  claim if run called {
+    (result == 0) == (run returned :no_outage)
+      and (result == 1) == (run returned :outage)
+      and (result == 4) == (run returned :needs_review)
+  }
+
   options = cli.read<Options>("cablewatch") catch e { return cli.report(e) }
   outcome = run(options) catch failure {
     line = system.unquoted_line(failure.message)

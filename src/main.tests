@@ -107,6 +107,27 @@ test "an entry that can't be read is raised, and doesn't hide the others" {
   })
 }
 
+test "a flawed or conflicting notice is never an all-clear" {
+  second = each(
+    entry("A", 1, "cancelled", "MNI-ANU", 20, 24),
+    entry("A", 2, "scheduled", "MNI-ANU", 24, 20),
+  )
+  with_partner(() => {
+    Peers.publish(entry("A", 1, "scheduled", "MNI-ANU", 20, 24))
+    Peers.publish(second)
+    result = run_command("network")
+    expect result.exit_code == 4 and result.stdout.contains("For review: 1\n  A revision")
+  })
+}
+
+test "without a partner, it exits with 2" {
+  files: [(Str, [u8])] = [("network", example_inventory)]
+  scenarios.run(main, autostart: false, files: files, () => {
+    result = run_command("network")
+    expect result.exit_code == 2 and result.stdout == "" and result.stderr.contains("PARTNER_URL")
+  })
+}
+
 test "a bad option, setting or inventory exits with 2" {
   command = each("", "missing", "damaged", "network --from noon", "PARTNER_URL=ftp://x network")
   with_partner(() => {
