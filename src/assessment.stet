@@ -1,8 +1,10 @@
 // What the feed means for the network: the report, and the outcome that sums it up.
-import ./equipment { Catalog }
+part assessment_promises
+
+import ./equipment { Catalog, Name, Station, goes_by }
 import ./feed { Feed }
-import ./forecast
-import ./inventory { Inventory, Path }
+import ./forecast { reports }
+import ./inventory { Inventory, InventoryFile, ListedPath, Path }
 import ./notices { Notice, is_latest }
 import ./report { Report }
 import ./timeline
@@ -65,6 +67,40 @@ pub fn assess(network: Inventory, received: Feed, from: Moment) -> Assessment {
     joined.reviews,
     received.unidentified,
   )
+
+  // The forecast in that report has an outage exactly when the notices close every path.
+  spec foreseen = forecast.forecast(network, joined.jobs, from)
+  claim every at, circuit in network.circuits {
+    every moment: Moment {
+      if from <= moment {
+        reports(foreseen.circuits, at, :outage, moment)
+          == are_down(circuit.paths, received.history, network.catalog, moment)
+      }
+    }
+  }
+
+  claim every at, island in network.islands {
+    every moment: Moment {
+      if from <= moment {
+        reports(foreseen.islands, at, :outage, moment)
+          == are_down(island.paths, received.history, network.catalog, moment)
+      }
+    }
+  }
+
+  // The outcome only looks at circuits, but it can't miss an island that's cut off.
+  claim if network.has_served_islands() and not result.report.cut_offs.is_empty() {
+    result.outcome is :outage
+  }
+
+  claim every notice in received.history {
+    every concern: Concern {
+      if is_latest(notice, received.history)
+          and work.has_concern(notice, concern, received.history, network.catalog) {
+        result.report.raises(notice.id, notice.revision)
+      }
+    }
+  }
 
   // The outcome never disagrees with the report.
   claim (result.outcome is :outage) == not result.report.outages.is_empty()

@@ -104,10 +104,44 @@ pub fn forecast(network: Inventory, jobs: [Job], from: Moment) -> Forecast {
 
   claim is_timetable(result.circuits, from) and is_timetable(result.islands, from)
 
+  // No island is cut off without a circuit going down.
+  claim if network.has_served_islands() and not result.islands.is_empty() {
+    any finding in result.circuits { finding.period.trouble is :outage }
+  }
+
   island_findings = survey(network.islands.map(island => island.paths), jobs, from)
-  Forecast {
-    islands: island_findings.filter(finding => finding.period.trouble is :outage),
-    circuits: survey(network.circuits.map(circuit => circuit.paths), jobs, from),
+  islands = island_findings.filter(finding => finding.period.trouble is :outage)
+  circuits = survey(network.circuits.map(circuit => circuit.paths), jobs, from)
+  proof cut_off_has_outage(network, islands, circuits, jobs, from)
+  Forecast { islands, circuits }
+}
+
+proof fn cut_off_has_outage(
+  network: Inventory,
+  islands: [Finding],
+  circuits: [Finding],
+  jobs: [Job],
+  from: Moment,
+) {
+  require every at, circuit in network.circuits {
+    is_complete(circuits, at, circuit.paths, jobs, from)
+  }
+
+  require every finding in islands {
+    finding.period.trouble is :outage
+      and from < finding.period.window.end
+      and finding.subject < network.islands.size
+      and is_true(finding, network.islands[finding.subject].paths, jobs)
+  }
+
+  claim if network.has_served_islands() and not islands.is_empty() {
+    any finding in circuits { finding.period.trouble is :outage }
+  }
+
+  if network.has_served_islands() and islands.first() is some(first) {
+    spec moment = max(from, first.period.window.start)
+    prove has_trouble(:outage, network.islands[first.subject].paths, jobs, moment)
+    prove any circuit in network.circuits { has_trouble(:outage, circuit.paths, jobs, moment) }
   }
 }
 

@@ -63,6 +63,16 @@ pub spec fn Island.gathers(self, listed: [ListedCircuit], circuits: [Circuit]) -
     }
 }
 
+pub spec fn Island.has_a_circuit(self, circuits: [Circuit]) -> Bool {
+  any circuit in circuits {
+    every path in circuit.paths { has_route(@paths, path) }
+  }
+}
+
+pub spec fn Inventory.has_served_islands(self) -> Bool {
+  every island in @islands { island.has_a_circuit(@circuits) }
+}
+
 pub spec fn Inventory.matches(self, file: InventoryFile) -> Bool {
   @catalog.records_all(file.stations, file.cables, file.leases)
     and @catalog.finds_only(file.stations, file.cables, file.leases)
@@ -81,6 +91,8 @@ pub fn parse(source: [u8]) -> Inventory {
     json.decode_strict<InventoryFile>(source) returns file and result.matches(file)
   }
 
+  claim if succeeds { result.has_served_islands() }
+
   file = json.decode_strict<InventoryFile>(source) catch e { fail Invalid { reason: "{e}" } }
   catalog = Catalog(file.stations, file.cables, file.leases)
   if first_repeat(file.circuits.map(listed => listed.id)) is some(id) {
@@ -96,6 +108,7 @@ fn group_by_island(listed: [ListedCircuit], circuits: [Circuit]) -> List<Island>
   require listed.size == circuits.size
 
   claim every island in result { island.gathers(listed, circuits) }
+  claim every island in result { island.has_a_circuit(circuits) }
   claim every each in listed {
     any island in result { each.serves(island) }
   }
@@ -108,6 +121,7 @@ fn group_by_island(listed: [ListedCircuit], circuits: [Circuit]) -> List<Island>
       key == unicode.name_key(island.name) and island.gathers(listed[..at], circuits[..at])
     }
 
+    invariant every _, island in islands { island.has_a_circuit(circuits) }
     invariant every each in listed[..at] { islands.has(unicode.name_key(each.island)) }
 
     name = listed[at].island

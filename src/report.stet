@@ -72,6 +72,10 @@ pub spec fn Report.lists(
     and lists_doubts(@doubts, reviews, unidentified)
 }
 
+pub spec fn Report.raises(self, notice: Text, revision: Int) -> Bool {
+  any entry in @doubts { entry is [line] and names(line, notice, revision) }
+}
+
 pub fn Report.new(
   network: Inventory,
   expected: Forecast,
@@ -79,6 +83,7 @@ pub fn Report.new(
   unidentified: [Text],
 ) -> Report {
   claim result.lists(network, expected, reviews, unidentified)
+  claim every review in reviews { result.raises(review.notice, review.revision) }
 
   cut_offs = expected.islands.map(finding => {
     island = network.islands[finding.subject]
