@@ -30,6 +30,7 @@
 - An outage is one period for as long as it lasts. A period without backup ends when the remaining path changes.
 - An outage is marked "because jobs overlap" if none of its jobs closes every path alone.
 - Different versions of one revision are raised for review, and all of them count. Exact repeats count once.
+  Versions aren't different just for their extra fields, how they write the same time, or a cancellation's dates.
 - A notice with an unknown status is raised for review, and counts as going ahead.
 - Dated work that names no equipment is raised for review.
 - A latest revision with unusable dates or fields is raised for review and closes nothing. It still replaces the earlier ones.

@@ -124,7 +124,8 @@ spec fn is_read_from(notice: Notice, entry: Str) -> Bool {
     and notice.id == identity.id
     and notice.revision == identity.revision
     and if json.decode<Details>(entry) returns details {
-      notice.equipment == details.equipment
+      notice.status == details.status
+        and notice.equipment == details.equipment
         and notice.summary == (details.summary else "")
         and details.is_planned_for(notice.window)
         and (notice.flaw is none) == details.is_sound()
@@ -189,8 +190,9 @@ fn Feed.add(edit self, entry: Str) {
   }
 
   (window, flaw) = details.schedule()
+  Details { status, equipment, .. } = details
   summary = details.summary else ""
-  @history.push(Notice { id, revision, window, equipment: details.equipment, summary, flaw })
+  @history.push(Notice { id, revision, status, window, equipment, summary, flaw })
 }
 
 fn on_one_line(entry: Str) -> Text { entry.words().list().join(" ") }

@@ -14,18 +14,26 @@ test "scheduled or postponed work has its window, whatever the offset" {
   status = each("scheduled", "postponed")
   expect notice(
     `"status": "` + status + `", "equipment": ["X"], "summary": "Splice", "ship": 7, ` + dates
-  ) == Notice { id: "A", revision: 1, window: hours(2, 4), equipment: ["X"], summary: "Splice" }
+  )
+    == Notice {
+      id: "A",
+      revision: 1,
+      status,
+      window: hours(2, 4),
+      equipment: ["X"],
+      summary: "Splice",
+    }
 }
 
 test "work that's cancelled, or put off with no dates, has no window" {
-  fields = each(
-    `"status": "cancelled", "start": "TBD"`,
-    `"status": "cancelled", "equipment": null`,
-    `"status": "postponed", "start": null`,
+  (status, field) = each(
+    ("cancelled", `"start": "TBD"`),
+    ("cancelled", `"equipment": null`),
+    ("postponed", `"start": null`),
   )
-  expect notice(fields) == Notice { id: "A", revision: 1 }
+  expect notice(`"status": "` + status + `", ` + field) == Notice { id: "A", revision: 1, status }
   expect notice(`"status": "cancelled", "equipment": ["X"], ` + dates)
-    == Notice { id: "A", revision: 1, equipment: ["X"] }
+    == Notice { id: "A", revision: 1, status: "cancelled", equipment: ["X"] }
 }
 
 test "a summary that was cut inside an emoji doesn't hide the work" {

@@ -120,6 +120,18 @@ test "a flawed or conflicting notice is never an all-clear" {
   })
 }
 
+test "versions of one revision that differ only in their status are raised" {
+  with_partner(() => {
+    Peers.publish(`{"id": "A", "revision": 1, "status": "cancelled"}`)
+    Peers.publish(`{"status": "cancelled", "revision": 1, "id": "A", "ship": 7}`)
+    expect run_command("network").exit_code == 0
+
+    Peers.publish(`{"id": "A", "revision": 1, "status": "postponed"}`)
+    result = run_command("network")
+    expect result.exit_code == 4 and result.stdout.contains("came in different versions")
+  })
+}
+
 test "without a partner, it exits with 2" {
   files: [(Str, [u8])] = [("network", example_inventory)]
   scenarios.run(main, autostart: false, files: files, () => {

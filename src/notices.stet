@@ -5,6 +5,7 @@ import ./windows { Window }
 pub data Notice {
   id: Text,
   revision: Int,
+  status: Text = "",  // This is only kept to tell two versions of a revision apart.
   window: Window? = none,  // There's none if the work is cancelled, or put off with no new dates.
   equipment: List<Text> = [],  // These are the names as the partner wrote them.
   summary: Text = "",
