@@ -33,7 +33,7 @@ def serving(notices, page_size):
         server.shutdown()
 
 
-def run_program(inventory):
-    command = [os.environ["PROGRAM"], inventory, "--from", "2027-03-01T00:00:00Z"]
+def run_program(inventory, since="2027-03-01T00:00:00Z"):
+    command = [os.environ["PROGRAM"], inventory, "--from", since]
     settings = {"PARTNER_URL": f"http://127.0.0.1:{port}"}
     return subprocess.run(command, env=settings, capture_output=True, text=True, timeout=120)
