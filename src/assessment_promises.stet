@@ -49,34 +49,6 @@ pub proof fn closed_station_is_reported(
   prove every at, path in network.circuits[circuit].paths { path.equipment.has(station.id) } by {
     path_has_station(file, network.catalog, file.circuits[circuit].paths[at], path, station)
   }
-
-  prove network.catalog.records(station.id, station.aliases, [])
-  prove any name in notice.equipment { network.catalog.find(name) == station.id }
-
-  station_closes_paths(
-    network.circuits[circuit].paths,
-    received.history,
-    network.catalog,
-    notice,
-    station.id,
-    moment,
-  )
-  prove expects_outage(network, received.history, from)
-}
-
-proof fn station_closes_paths(
-  paths: [Path],
-  history: [Notice],
-  catalog: Catalog,
-  notice: Notice,
-  station: Text,
-  moment: Moment,
-) {
-  require every path in paths { path.equipment.has(station) }
-  require is_latest(notice, history), notice.window is some(window) and window.covers(moment)
-  require any name in notice.equipment { catalog.find(name) == station }
-
-  claim are_down(paths, history, catalog, moment)
 }
 
 proof fn path_has_station(

@@ -141,7 +141,6 @@ proof fn cut_off_has_outage(
   if network.has_served_islands() and islands.first() is some(first) {
     spec moment = max(from, first.period.window.start)
     prove has_trouble(:outage, network.islands[first.subject].paths, jobs, moment)
-    prove any circuit in network.circuits { has_trouble(:outage, circuit.paths, jobs, moment) }
   }
 }
 

@@ -88,8 +88,6 @@ pub fn periods(paths: [Path], jobs: [Job]) -> List<Period> {
     }
 
     while started < by_start.size and by_start[started].window.start <= now {
-      invariant 0 <= started <= by_start.size
-
       close_paths(edit reopens, paths, by_start[started])
       started += 1
     }

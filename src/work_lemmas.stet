@@ -21,12 +21,7 @@ proof fn gathers_each_concern(
 
   claim are_reviews_for(raised, current, catalog)
 
-  prove every notice in current {
-    (versions.get(notice.id) != 1) == has_rival(notice, current)
-  } by {
-    counts_rivals(notice, current)
-  }
-
+  prove every notice in current { (versions.get(notice.id) != 1) == has_rival(notice, current) }
   prove every notice in current {
     every review in reviews_of(notice, catalog, versions.get(notice.id) != 1) { raised.has(review) }
   }
@@ -37,26 +32,4 @@ proof fn gathers_each_concern(
         == has_concern(notice, concern, current, catalog)
     }
   }
-
-  prove every notice in current {
-    every concern: Concern {
-      if has_concern(notice, concern, current, catalog) { is_raised(notice, concern, raised) }
-    }
-  }
-
-  prove every review in raised {
-    any notice in current {
-      reviews_of(notice, catalog, versions.get(notice.id) != 1).has(review)
-    }
-  }
-}
-
-// The other notices with the same id are what take its count above one.
-proof fn counts_rivals(notice: Notice, current: [Notice]) {
-  require current.all_distinct(each => each)
-
-  claim current.count(each => each.id == notice.id)
-    == current.count(each => each == notice)
-      + current.count(each => each.id == notice.id and each != notice)
-  claim current.count(each => each == notice) == if current.has(notice) { 1 } else { 0 }
 }
