@@ -61,15 +61,10 @@ pub fn assess(network: Inventory, received: Feed, from: Moment) -> Assessment {
     }
 
   spec joined = work.join(received.history, network.catalog)
-  claim result.report.lists(
-    network,
-    forecast.forecast(network, joined.jobs, from),
-    joined.reviews,
-    received.unidentified,
-  )
+  spec foreseen = forecast.forecast(network, joined.jobs, from)
+  claim result.report.lists(network, foreseen, joined.reviews, received.unidentified)
 
   // The forecast in that report has an outage exactly when the notices close every path.
-  spec foreseen = forecast.forecast(network, joined.jobs, from)
   claim every at, circuit in network.circuits {
     every moment: Moment {
       if from <= moment {

@@ -39,6 +39,7 @@ fn run(options: Options) -> Outcome {
   claim if succeeds { feed.Partner.read_feed returned _ }
 
   // It prints the whole report on what was read, and nothing else, and returns that outcome.
+  claim before read_inventory(path) { path == options.inventory.path() }
   claim before assess(network, received, from) {
     (last read_inventory returned parsed and identical(parsed, network))
       and (last feed.Partner.read_feed returned fetched and identical(fetched, received))
@@ -74,6 +75,8 @@ fn run(options: Options) -> Outcome {
 }
 
 fn main() -> u8 {
+  claim run called or cli.read<Options> failed _
+
   // A run that failed never exits as if it had reported. These are the codes in README.md.
   claim if run called {
     (result == 0) == (run returned :no_outage)
