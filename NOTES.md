@@ -20,6 +20,7 @@
 5. A notice that names unknown equipment is always raised for review.
 6. Each period names all of the notices that are responsible for it, and no others.
 7. A feed that couldn't be read to its end never passes for an all-clear.
+8. Every outage and review reaches the report, and exit code 0 means that there's neither.
 
 ## Other rules
 - Names of equipment and islands match whatever their case and surrounding spaces. Notice ids match exactly.
@@ -28,6 +29,8 @@
 - A circuit with one path is never listed as without backup, since it never had one.
 - A period that's under way is shown from its real start.
 - An outage is one period for as long as it lasts. A period without backup ends when the remaining path changes.
+- Periods go by their starts and then by the inventory's order, and a period's jobs by their starts.
+  Reviews keep the feed's order, with the entries that can't be identified last.
 - An outage is marked "because jobs overlap" if none of its jobs closes every path alone.
 - Different versions of one revision are raised for review, and all of them count. Exact repeats count once.
   Versions aren't different just for their extra fields, how they write the same time, or a cancellation's dates.

@@ -64,20 +64,56 @@ as in [example/partner/notices](example/partner/notices):
 
 ## What's proved
 
-These hold for any notices and inventory, once they've been read:
+The proofs begin once the JSON has been decoded, and cover the runs that finish without a panic.
+They take the libraries' word for what a time means, and for when two spellings are the same name.
+
+**The inventory,** if it's accepted:
+- Each station, cable and lease is found by its id and its aliases, and no other name is known.
+- A path has exactly what it goes `via`, the cables beneath those leases, and the stations at the
+  ends of those cables.
+- Each circuit has its listed paths, and each island has the paths of just the circuits that serve it.
+
+**The feed:**
+- Each cursor is followed in turn, and reading only succeeds at a page that says it's the last.
+  Nothing is reported unless it succeeded.
+- Every entry on every page becomes a notice or is quoted for review, and no notice is made up.
+- A cancellation closes nothing. Any other notice with usable dates keeps them, and its equipment.
+  A notice is flawed exactly when its fields, status or dates are unusable, or its dated work names
+  no equipment.
+
+**The forecast:**
 - The work that counts is exactly that of each notice's latest revision, on the known equipment
   that it names.
-- A latest revision that names unknown equipment is put on the review list.
-- Expanding a path finds each cable and station that's recorded beneath it.
-- From the chosen time on, the forecast has a circuit down at exactly the moments when all of its
-  paths are closed, and without backup exactly when one of several is left. It has an island cut off
-  exactly when all of its paths are closed.
-- Each period names exactly the jobs that close one of its paths during it.
-- Closing a station that every path shares is an outage. Two back-to-back jobs aren't one, unless
-  either would be alone.
-- Nothing is reported unless reading the feed succeeded.
+- A latest revision is raised for review exactly when it names unknown equipment, is flawed or came
+  in different versions, and once for each reason. An earlier revision never is.
+- From the chosen time on, a circuit is down at exactly the moments when all of its paths are
+  closed, and without backup exactly when one of several is left. An island is cut off exactly when
+  all of its paths are closed.
+- Each period runs from the real start of its trouble to the real end, is listed once, and isn't
+  over by the chosen time. Periods go by their starts, and then in the inventory's order.
+- Each period has exactly the jobs that close one of its paths during it.
+- Closing a station that all of a circuit's paths land at is an outage, whichever of its names is
+  used and even if it's beneath a lease. Two back-to-back jobs aren't one, unless either would be alone.
 
-The rest is only tested: reading the inventory and the feed, noticing that the feed is incomplete,
-matching names, grouping circuits by island, the other reasons for review, how the command passes
-each step's result to the next, and the report's text and exit codes. test/large.py compares the built program with an
-independent hour-by-hour model, on 2,000 circuits and 10,000 notices.
+**The report:**
+- Every period and review is printed in its section, and each period has a line for each of its
+  jobs. The partner's words can't add a line to a section.
+- Once the options are accepted, the exit code is 0, 1 or 4 only if the whole report was written.
+  It's then 1 exactly when a circuit will be down, which it will if an island is cut off. It's 0
+  exactly when there's no outage and nothing to review.
+
+## What's only tested
+
+- Decoding the inventory, the pages and their entries, and the address that each page is fetched from.
+- That a valid inventory or feed is accepted, and that each kind of mistake in an inventory is refused.
+- The report's wording and layout: how times are written, which path is named as left, "because
+  jobs overlap", the equipment shown for a job, the reason shown for a review, and the order of the lines.
+- The options and settings, using the present time when there's no `--from`, retries, and which of
+  2, 3 and 5 a failure exits with.
+
+test/large.py compares the built program's whole report, line for line, with that of an independent
+hour-by-hour model, on 2,000 circuits and 10,000 notices. Its feed is shuffled, and has aliases,
+offsets from UTC, undated postponements, flaws, repeats and conflicting versions.
+
+Two rules are checked at run time, and would panic if a bug broke them: a period ends after it
+starts, and a circuit or an island has at least one path.
