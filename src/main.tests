@@ -107,6 +107,20 @@ test "an entry that can't be read is raised, and doesn't hide the others" {
   })
 }
 
+test "a damaged summary, status or name doesn't hide an outage" {
+  (right, wrong) = each(
+    (`"status"`, `"summary":4711,"status"`),
+    (`"scheduled"`, `null`),
+    (`"Little Bay"`, `"Little Bay",null`),
+  )
+  with_partner(() => {
+    Peers.publish(entry("A", 1, "scheduled", "Little Bay", 20, 24).replace(right, wrong))
+    result = run_command("network")
+    expect result.exit_code == 1 and result.stdout.contains("Islands cut off: 1\n  Montserrat")
+    expect result.stdout.contains("For review: 1\n  A revision 1 ")
+  })
+}
+
 test "a flawed or conflicting notice is never an all-clear" {
   second = each(
     entry("A", 1, "cancelled", "MNI-ANU", 20, 24),
