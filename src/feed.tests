@@ -71,6 +71,51 @@ test "a notice whose work can't be placed has a flaw and no window" {
   expect damaged.window is none and damaged.flaw is some(flaw) and flaw.contains(damage.flaw)
 }
 
+// The ways to write each part of an entry, and what can still be told from it.
+table StatusForm | is_cancelled: Bool | is_damaged: Bool | fields: Str {
+  scheduled      | false              | false            | `, "status": "scheduled"`
+  postponed      | false              | false            | `, "status": "postponed"`
+  cancelled      | true               | false            | `, "status": "cancelled"`
+  missing        | false              | true             | ""
+  null           | false              | true             | `, "status": null`
+  number         | false              | true             | `, "status": 7`
+  twice          | false              | true             | `, "status": "scheduled", "status": "cancelled"`
+}
+
+table DatesForm | is_damaged: Bool | fields: Str {
+  usable        | false            | `, "start": "2027-03-01T02:00:00Z", "end": "2027-03-01T04:00:00Z"`
+  number        | true             | `, "start": 1803866400, "end": "2027-03-01T04:00:00Z"`
+  twice         | true             | `, "start": null, "start": null`
+}
+
+table EquipmentForm | names: Str | is_damaged: Bool | fields: Str {
+  whole             | "X Y"      | false            | `, "equipment": ["X", "Y"]`
+  with_null         | "X Y"      | true             | `, "equipment": ["X", null, "Y"]`
+  with_others       | "X"        | true             | `, "equipment": [7, "X", {"id": "Z"}]`
+  not_a_list        | ""         | true             | `, "equipment": 7`
+  twice             | ""         | true             | `, "equipment": ["X"], "equipment": ["Y"]`
+}
+
+table SummaryForm | words: Str | is_damaged: Bool | fields: Str {
+  whole           | "Splice"   | false            | `, "summary": "Splice"`
+  missing         | ""         | false            | ""
+  object          | ""         | true             | `, "summary": {"en": "Splice"}`
+  twice           | ""         | true             | `, "summary": "Splice", "summary": "Survey"`
+}
+
+test "damage to one part of an entry is raised, and loses none of the others" {
+  status = each(StatusForm.all)
+  times = each(DatesForm.all)
+  equipment = each(EquipmentForm.all)
+  summary = each(SummaryForm.all)
+  found = notice(`"ship": 7` + summary.fields + equipment.fields + status.fields + times.fields)
+
+  expect found.window == if status.is_cancelled or times.is_damaged { none } else { hours(2, 4) }
+  expect found.equipment.join(" ") == equipment.names and found.summary == summary.words
+  expect (found.flaw is not none)
+    == (status.is_damaged or times.is_damaged or equipment.is_damaged or summary.is_damaged)
+}
+
 test "a window has to end after it starts" {
   end = each("2027-03-01T02:00:00Z", "2027-03-01T01:00:00Z")
   damaged = notice(`"status": "scheduled", "start": "2027-03-01T02:00:00Z", "end": "` + end + `"`)
