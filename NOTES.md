@@ -34,9 +34,11 @@
 - An outage is marked "because jobs overlap" if none of its jobs closes every path alone.
 - Different versions of one revision are raised for review, and all of them count. Exact repeats count once.
   Versions aren't different just for their extra fields, how they write the same time, or a cancellation's dates.
-- A notice with an unknown status is raised for review, and counts as going ahead.
+- A notice with an unknown, missing or unreadable status is raised for review, and counts as going ahead.
 - Dated work that names no equipment is raised for review.
-- A latest revision with unusable dates or fields is raised for review and closes nothing. It still replaces the earlier ones.
+- A latest revision with unusable dates is raised for review and closes nothing. It still replaces the earlier ones.
+- A notice with a field of the wrong type, or one given twice, is raised for review, and the rest of it
+  still counts. That includes the names in its equipment that are text.
 - An entry with no usable id or revision is quoted for review, and replaces nothing.
 - The feed may have extra fields. The inventory is refused for an extra field, a repeated name or a name that it doesn't define.
 - Whether a path's cables join up end to end isn't checked, since there may be links over land between them.

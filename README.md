@@ -104,7 +104,9 @@ They take the libraries' word for what a time means, and for when two spellings 
 
 ## What's only tested
 
-- Decoding the inventory, the pages and their entries, and the address that each page is fetched from.
+- Decoding the inventory, the pages and their entries, and finding the parts of a damaged entry that
+  can still be read.
+- The address that each page is fetched from.
 - That a valid inventory or feed is accepted, and that each kind of mistake in an inventory is refused.
 - The report's wording and layout: how times are written, which path is named as left, "because
   jobs overlap", the equipment shown for a job, the reason shown for a review, and the order of the lines.

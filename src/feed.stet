@@ -118,20 +118,23 @@ spec fn is_identified(entry: Str) -> Bool {
   json.decode_strict<Identity>(entry, ignores_unknown_names: true) succeeds
 }
 
-// Says that the notice is what this entry says, or else is flawed and closes nothing.
+// Says that the notice is what this entry says. If that's damaged, it's flawed and has the rest.
 spec fn is_read_from(notice: Notice, entry: Str) -> Bool {
   json.decode_strict<Identity>(entry, ignores_unknown_names: true) returns identity
     and notice.id == identity.id
     and notice.revision == identity.revision
     and if json.decode<Details>(entry) returns details {
-      notice.status == details.status
-        and notice.equipment == details.equipment
-        and notice.summary == (details.summary else "")
-        and details.is_planned_for(notice.window)
-        and (notice.flaw is none) == details.is_sound()
+      details.are_kept_in(notice) and (notice.flaw is none) == details.is_sound()
     } else {
-      notice.window is none and notice.flaw is not none
+      salvage(entry).are_kept_in(notice) and notice.flaw is not none
     }
+}
+
+spec fn Details.are_kept_in(self, notice: Notice) -> Bool {
+  notice.status == @status
+    and notice.equipment == @equipment
+    and notice.summary == (@summary else "")
+    and @is_planned_for(notice.window)
 }
 
 // A cancellation closes nothing. Any other work that has dates keeps them, whatever its status.
@@ -183,16 +186,43 @@ fn Feed.add(edit self, entry: Str) {
     return
   }
 
-  Identity { id, revision } = identity
   details = json.decode<Details>(entry) catch e {
-    @history.push(Notice { id, revision, flaw: "can't be read, so it isn't counted: {e}" })
+    rest = salvage(entry).notice(identity)
+    effect = if rest.window is none { "it closes nothing" } else { "only the rest is counted" }
+    @history.push(Notice { ..rest, flaw: "can't be read in full, so {effect}: {e}" })
     return
   }
 
-  (window, flaw) = details.schedule()
-  Details { status, equipment, .. } = details
-  summary = details.summary else ""
-  @history.push(Notice { id, revision, status, window, equipment, summary, flaw })
+  @history.push(details.notice(identity))
+}
+
+fn Details.notice(self, identity: Identity) -> Notice {
+  claim result.id == identity.id and result.revision == identity.revision
+  claim @are_kept_in(result) and (result.flaw is none) == @is_sound()
+
+  Identity { id, revision } = identity
+  Details { status, equipment, .. } = self
+  (window, flaw) = @schedule()
+  Notice { id, revision, status, window, equipment, summary: @summary else "", flaw }
+}
+
+data StatusPart is Json { status: Text }
+data DatesPart is Json { start: Text?, end: Text? }
+data EquipmentPart is Json { equipment: List<json.RawJson> }
+data SummaryPart is Json { summary: Text }
+
+// Reads each part of a damaged entry alone, so that a bad summary, say, can't hide an outage. A
+// status that can't be read is left blank, which makes it an unknown one.
+fn salvage(entry: Str) -> Details {
+  dates = json.decode<DatesPart>(entry) catch _ { DatesPart { start: none, end: none } }
+  items = json.decode<EquipmentPart>(entry).equipment catch _ { [] }
+  Details {
+    status: json.decode<StatusPart>(entry).status catch _ { "" },
+    start: dates.start,
+    end: dates.end,
+    equipment: items.filter_map(item => item.decode<Text>() catch _ { none }),
+    summary: json.decode<SummaryPart>(entry).summary catch _ { none },
+  }
 }
 
 fn on_one_line(entry: Str) -> Text { entry.words().list().join(" ") }
