@@ -121,6 +121,16 @@ test "a damaged summary, status or name doesn't hide an outage" {
   })
 }
 
+test "work until the last second of 9999, in Caribbean time, is an outage" {
+  with_partner(() => {
+    dated = entry("A", 1, "scheduled", "Little Bay", 20, 24)
+    Peers.publish(dated.replace("{hour(24)}", "9999-12-31T23:59:59-04:00"))
+    result = run_command("network")
+    expect result.exit_code == 1 and result.stdout.contains("For review: none")
+    expect result.stdout.contains("Montserrat: 2027-03-01T20:00:00Z to 9999-12-31T23:59:59")
+  })
+}
+
 test "a flawed or conflicting notice is never an all-clear" {
   second = each(
     entry("A", 1, "cancelled", "MNI-ANU", 20, 24),
