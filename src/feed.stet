@@ -250,6 +250,10 @@ fn Details.window(self) -> Window {
 }
 
 fn parse_time(field: Str?, name: Str) -> Moment {
+  // A time is only refused for how it's written, and never for how early or late it is.
+  claim fails
+    == if field is some(given) { time.Timestamp.parse(given) fails :malformed } else { true }
+
   text = field else fail BadDates { reason: "has no {name}" }
   time.parse(text) else fail BadDates {
     reason: "has {json.quote(text)} as its {name}, which isn't a time with a UTC offset",
