@@ -35,6 +35,7 @@
 - Different versions of one revision are raised for review, and all of them count. Exact repeats count once.
   Versions aren't different just for their extra fields, how they write the same time, or a cancellation's dates.
 - A notice with an unknown, missing or unreadable status is raised for review, and counts as going ahead.
+- A time that its offset puts outside the years 0 to 9999 in UTC counts as the first or last moment of those.
 - Dated work that names no equipment is raised for review.
 - A latest revision with unusable dates is raised for review and closes nothing. It still replaces the earlier ones.
 - A notice with a field of the wrong type, or one given twice, is raised for review, and the rest of it

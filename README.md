@@ -79,7 +79,7 @@ They take the libraries' word for what a time means, and for when two spellings 
 - Every entry on every page becomes a notice or is quoted for review, and no notice is made up.
 - A cancellation closes nothing. Any other notice with usable dates keeps them, and its equipment.
   A notice is flawed exactly when its fields, status or dates are unusable, or its dated work names
-  no equipment.
+  no equipment. A start or an end is only refused if it's missing or malformed.
 
 **The forecast:**
 - The work that counts is exactly that of each notice's latest revision, on the known equipment

@@ -160,7 +160,10 @@ spec fn Details.has_dates(self) -> Bool {
   time_in(@start) is some(start) and time_in(@end) is some(end) and start < end
 }
 
-spec fn time_in(field: Text?) -> Moment? { time.parse(try field) }
+spec fn time_in(field: Text?) -> Moment? {
+  text = try field
+  if time.Timestamp.parse(text) fails :too_large { nearest_limit(text) } else { time.parse(text) }
+}
 
 // A damaged entry doesn't spoil the others. If it can be identified, it still replaces the
 // revisions before it.
@@ -255,7 +258,19 @@ fn parse_time(field: Str?, name: Str) -> Moment {
     == if field is some(given) { time.Timestamp.parse(given) fails :malformed } else { true }
 
   text = field else fail BadDates { reason: "has no {name}" }
-  time.parse(text) else fail BadDates {
-    reason: "has {json.quote(text)} as its {name}, which isn't a time with a UTC offset",
+  time.Timestamp.parse(text).moment() catch e {
+    if e is :too_large { return nearest_limit(text) }
+    fail BadDates {
+      reason: "has {json.quote(text)} as its {name}, which isn't a time with a UTC offset",
+    }
   }
+}
+
+const first_moment = time.parse("0000-01-01T00:00:00Z") else panic("it's a valid time")
+const last_moment = time.parse("9999-12-31T23:59:59.999999Z") else panic("it's a valid time")
+
+// An offset can push a time out of the years that UTC can be written in. That happens when a
+// partner in the Caribbean writes the end of 9999 to mean "until further notice".
+fn nearest_limit(text: Str) -> Moment {
+  if text.starts_with("0000") { first_moment } else { last_moment }
 }

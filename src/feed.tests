@@ -42,7 +42,11 @@ test "a summary that was cut inside an emoji doesn't hide the work" {
 }
 
 test "work may last from the first year to the last" {
-  ages = `"start": "0001-01-01T00:00:00Z", "end": "9999-12-31T23:59:59Z"`
+  year = each("0000", "0001")
+  offset = each("Z", "-04:00", "+14:00")
+  start = json.quote("{year}-01-01T00:00:00{offset}")
+  end = json.quote("9999-12-31T23:59:59{offset}")
+  ages = `"start": ` + start + `, "end": ` + end
   endless = notice(`"status": "scheduled", "equipment": ["X"], ` + ages)
   expect endless.flaw is none and endless.window is some(window) and window.overlaps(hours(2, 4))
 }
