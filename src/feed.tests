@@ -202,3 +202,18 @@ test "a feed that can't be read to its end fails" {
     expect test_partner().read_feed() fails error.Error { .. }
   }
 }
+
+// Each page has the same entry, and a cursor that hasn't been seen before.
+fn long_feed(pages: Size) -> web.FakeHttp {
+  web.FakeHttp {
+    replies: List.filled_by(pages, at => {
+      page("A", if at + 1 < pages { json.quote("{at}") } else { "null" })
+    }),
+  }
+}
+
+test "a feed that keeps giving new cursors is given up on" {
+  var http = long_feed(20_000)
+  with Http = edit http { expect test_partner().read_feed() fails error.Error { .. } }
+  expect http.sent.size < 20_000
+}
