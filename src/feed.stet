@@ -69,6 +69,9 @@ pub fn Partner.read_feed(self) -> Feed {
 
   claim if succeeds { result.loses_nothing() and result.invents_nothing() }
 
+  // Whatever the partner answers, it can't keep the command reading for ever.
+  claim before Partner.page(_, _) { Partner.page.calls.size < 10_000 }
+
   var feed = Feed {}, followed = Set<Text>(), cursor: Text? = none
   loop {
     invariant feed.loses_nothing()
