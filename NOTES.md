@@ -3,6 +3,8 @@
 ## Open questions
 - **What does the partner's feed look like?** SPEC.md gives no format, so README.md defines one.
   Every run reads all of it and saves nothing, so the feed has to keep a notice until its work is over.
+- **How long can the feed be?** One that hasn't ended after 10,000 pages is taken to have no end, and
+  the command exits with 3. There's no limit on entries or on the time for a whole run.
 - **Whose dates does a postponement carry?** They're taken as the new ones. A postponement with no
   dates closes nothing until a later revision gives some.
 - **Does "always raised for review" cover old revisions?** It's taken to cover a notice's latest

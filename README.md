@@ -51,8 +51,8 @@ those is closed, or any cable or station beneath them. A station, a cable or a l
 ## The feed
 
 `GET $PARTNER_URL/notices` returns `{"notices": […], "next": "CURSOR"}`, and `/notices?cursor=CURSOR`
-returns the next page. The last page has `"next": null`. Each entry is one whole revision of a notice,
-as in [example/partner/notices](example/partner/notices):
+returns the next page. The last page has `"next": null`, and there may be up to 10,000 pages. Each
+entry is one whole revision of a notice, as in [example/partner/notices](example/partner/notices):
 
 | Field | Value |
 |-|-|
@@ -75,7 +75,7 @@ They take the libraries' word for what a time means, and for when two spellings 
 
 **The feed:**
 - Each cursor is followed in turn, and reading only succeeds at a page that says it's the last.
-  Nothing is reported unless it succeeded.
+  Nothing is reported unless it succeeded. No more than 10,000 pages are ever asked for.
 - Every entry on every page becomes a notice or is quoted for review, and no notice is made up.
 - A cancellation closes nothing. Any other notice with usable dates keeps them, and its equipment.
   A notice is flawed exactly when its fields, status or dates are unusable, or its dated work names

@@ -7,6 +7,9 @@ import web
 import ./notices { Notice }
 import ./windows { Window }
 
+// A feed that goes on past this is taken to have no end. NOTES.md asks whether it's enough.
+const max_pages = 10_000
+
 pub type Partner { api: web.Client }
 
 // `unidentified` describes each entry that has no usable id or revision.
@@ -74,6 +77,7 @@ pub fn Partner.read_feed(self) -> Feed {
 
   var feed = Feed {}, followed = Set<Text>(), cursor: Text? = none
   loop {
+    invariant Partner.page.calls.size == followed.size < max_pages
     invariant feed.loses_nothing()
     invariant feed.invents_nothing()
 
@@ -82,6 +86,9 @@ pub fn Partner.read_feed(self) -> Feed {
     cursor = page.next else fail error.other("a page doesn't say whether there's another")
     next = cursor else return feed
     if not followed.add(next) { fail error.other("its pages go round in a circle") }
+    if followed.size == max_pages {
+      fail error.other("it hasn't ended after {max_pages.with_commas()} pages")
+    }
   }
 }
 

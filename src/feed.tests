@@ -215,5 +215,9 @@ fn long_feed(pages: Size) -> web.FakeHttp {
 test "a feed that keeps giving new cursors is given up on" {
   var http = long_feed(20_000)
   with Http = edit http { expect test_partner().read_feed() fails error.Error { .. } }
-  expect http.sent.size < 20_000
+  expect http.sent.size == 10_000
+}
+
+test "the longest feed that's allowed is read to its end" {
+  with Http = long_feed(10_000) { expect test_partner().read_feed().history.size == 10_000 }
 }
