@@ -30,6 +30,20 @@ test "an outage is put down to an overlap only if no job would cause it alone" {
   expect rendered([main, job("B", ["Little Bay"], 4, 6)]).contains("{heading}\n")
 }
 
+test "a short closure of the station doesn't hide the hours when jobs overlap" {
+  text = rendered([
+    job("A", ["Little Bay"], 2, 3),
+    job("B", ["MNI-ANU"], 2, 8),
+    job("C", ["WAVE-17"], 2, 8),
+  ])
+  expect text.contains("to 2027-03-01T08:00:00Z, partly because jobs overlap\n")
+}
+
+test "two versions of one notice aren't separate jobs" {
+  text = rendered([job("A", ["MNI-ANU"], 2, 6), job("A", ["WAVE-17"], 2, 6)])
+  expect text.contains("  Montserrat: 2027-03-01T02:00:00Z to 2027-03-01T06:00:00Z\n")
+}
+
 test "a cause lists just the equipment beneath that circuit, once" {
   text = rendered([job("A", ["GLP-ANU", "Canefield", "MNI-GLP", "GLP-ANU"], 2, 6)])
   expect text.contains("only on main\n    A revision 1 closes GLP-ANU, MNI-GLP from")
