@@ -71,3 +71,56 @@ test "each reason for review is put in words" {
 
     """)
 }
+
+// Montserrat's two paths, and the station that they share.
+table Site | id: Str      | closes_main: Bool | closes_backup: Bool {
+  cable    | "MNI-ANU"    | true              | false
+  lease    | "WAVE-17"    | false             | true
+  station  | "Little Bay" | true              | true
+}
+
+type Ticket = a | b | c  // Two jobs with one ticket are versions of the same notice.
+type Hour = Int where 0 <= it <= 5
+type Length = Int where 1 <= it <= 4
+data Closure { ticket: Ticket, site: Site, start: Hour, length: Length }
+type Closures = List<Closure> where it.size <= 6
+
+fn cuts_off(closures: [Closure], at: Int) -> Bool {
+  running = closures.filter(closure => closure.start <= at < closure.start + closure.length)
+  running.any(closure => closure.site.closes_main)
+    and running.any(closure => closure.site.closes_backup)
+}
+
+test "an outage is put down to an overlap for just the hours that need one" (closures: Closures) {
+  text = rendered(closures.map(closure => {
+    job(closure.ticket.name, [closure.site.id], closure.start, closure.start + closure.length)
+  }))
+
+  var start = 0, overlapping_hours = 0
+  for at in 0..10 {
+    if cuts_off(closures, at) {
+      has_lone_cause = Ticket.all.any(ticket => {
+        cuts_off(closures.filter(closure => closure.ticket == ticket), at)
+      })
+
+      if not has_lone_cause { overlapping_hours += 1 }
+      continue
+    }
+
+    if start < at {
+      remark = if overlapping_hours == 0 {
+        ""
+      } else if overlapping_hours < at - start {
+        ", partly because jobs overlap"
+      } else {
+        ", because jobs overlap"
+      }
+
+      period = "{describe_window(hours(start, at))}{remark}\n"
+      expect text.contains("  Montserrat: {period}") and text.contains("Hospital): {period}")
+    }
+
+    start = at + 1
+    overlapping_hours = 0
+  }
+}
