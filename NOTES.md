@@ -33,7 +33,8 @@
 - An outage is one period for as long as it lasts. A period without backup ends when the remaining path changes.
 - Periods go by their starts and then by the inventory's order, and a period's jobs by their starts.
   Reviews keep the feed's order, with the entries that can't be identified last.
-- An outage is marked "because jobs overlap" if none of its jobs closes every path alone.
+- An outage is marked "because jobs overlap" if no one notice closes every path at any time in it, and
+  "partly because jobs overlap" if that's so for only some of it. A notice's versions count as one notice.
 - Different versions of one revision are raised for review, and all of them count. Exact repeats count once.
   Versions aren't different just for their extra fields, how they write the same time, or a cancellation's dates.
 - A notice with an unknown, missing or unreadable status is raised for review, and counts as going ahead.

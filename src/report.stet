@@ -173,8 +173,7 @@ fn entry(subject: Str, paths: [Path], finding: Finding) -> Entry {
 
   remark = match finding.period.trouble {
     :last_path(left) => ", only on {paths[left].name}"
-    :outage if needs_overlap(finding.causes, paths) => ", because jobs overlap"
-    :outage => ""
+    :outage => overlap_remark(finding, paths)
   }
 
   var lines: List<Text> = ["{subject}: {describe_window(finding.period.window)}{remark}"]
@@ -182,9 +181,25 @@ fn entry(subject: Str, paths: [Path], finding: Finding) -> Entry {
   lines
 }
 
-// Such an outage isn't evident from any one notice.
-fn needs_overlap(causes: [Job], paths: [Path]) -> Bool {
-  not causes.any(job => paths.all(path => job.closes(path)))
+// Says whether all or some of an outage isn't evident from any one notice.
+fn overlap_remark(outage: Finding, paths: [Path]) -> Str {
+  window = outage.period.window
+  evident = lone_outages(outage.causes, paths).filter(lone => lone.overlaps(window))
+  if evident.is_empty() { return ", because jobs overlap" }
+
+  var evident_until = window.start
+  for lone in evident.sorted_by(lone => lone.start) {
+    if lone.start <= evident_until { evident_until = max(evident_until, lone.end) }
+  }
+
+  if evident_until < window.end { ", partly because jobs overlap" } else { "" }
+}
+
+// Returns the outages that each notice would cause alone. Its versions aren't separate jobs.
+fn lone_outages(jobs: [Job], paths: [Path]) -> List<Window> {
+  by_notice = jobs.group_by(job => job.notice).values()
+  periods = by_notice.flat_map(versions => timeline.periods(paths, versions))
+  periods.filter(period => period.trouble is :outage).map(period => period.window)
 }
 
 fn describe_cause(job: Job, paths: [Path]) -> Text {

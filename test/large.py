@@ -178,6 +178,12 @@ def periods(subject, paths):
                 closed[hour].add(path)
                 busy[hour].add(job)
 
+    def has_lone_cause(hour):
+        named = collections.defaultdict(set)
+        for job in busy[hour]:
+            named[job.id].update(job.equipment)
+        return any(all(equipment[path] & names for path in paths) for names in named.values())
+
     hours = sorted(hour for hour in closed if len(closed[hour]) >= len(paths) - 1)
     for (_, down), run in itertools.groupby(enumerate(hours), lambda h: (h[1] - h[0], closed[h[1]])):
         run = [hour for _, hour in run]
@@ -188,8 +194,10 @@ def periods(subject, paths):
         left = paths.keys() - down
         if left:
             remark = f", only on {min(left)}"
-        elif any(all(equipment[path] & set(job.equipment) for path in paths) for job in causes):
+        elif all(has_lone_cause(hour) for hour in run):
             remark = ""
+        elif any(has_lone_cause(hour) for hour in run):
+            remark = ", partly because jobs overlap"
         else:
             remark = ", because jobs overlap"
 
@@ -229,8 +237,9 @@ expected = "\n".join([
 # A change to the random choices mustn't quietly leave one of these cases out.
 assert any(notice.status == "postponed" and notice.start is None for notice in latest)
 for case in [
-    "\n  I", "because jobs overlap", "only on P2", ": Rival", "EdgeS1", "EdgeS2", "unknown equipment",
-    "unknown status", "no equipment", "no start", "no end", "doesn't end", "different versions",
+    "\n  I", ", because jobs overlap", ", partly because", "only on P2", ": Rival", "EdgeS1", "EdgeS2",
+    "unknown equipment", "unknown status", "no equipment", "no start", "no end", "doesn't end",
+    "different versions",
 ]:
     assert case in expected, f"nothing tests {case!r}"
 
