@@ -1,5 +1,5 @@
 #!/usr/bin/env python3
-# Checks that the built program's work grows in step with the feed.
+# Checks that the built program's work grows in step with the feed, whatever its shape.
 import datetime
 import pathlib
 import resource
@@ -21,6 +21,17 @@ def notice(id, start, equipment="Little Bay", revision=1):
 # Each shape has a feed's nth entry, and some of the report on `count` of them.
 shapes = {
     "separate outages": (lambda n: notice(f"N{n}", 2 * n), "Islands cut off: {count}\n"),
+    "one long outage": (lambda n: notice(f"N{n}", n), "Islands cut off: 1\n"),
+    "jobs all at once": (lambda n: notice(f"N{n}", 0), "Islands cut off: 1\n"),
+    "jobs in reverse": (lambda n: notice(f"N{n}", 10**6 - 2 * n), "Islands cut off: {count}\n"),
+    "alternating paths": (
+        lambda n: notice(f"N{n}", n, ["MNI-ANU", "WAVE-17"][n % 2]), "without backup: {count}\n"
+    ),
+    "revisions": (lambda n: notice("N", n, revision=n + 1), "N revision {count} closes"),
+    "versions": (lambda n: notice("N", 2 * n), "Islands cut off: {count}\n"),
+    "unknown equipment": (lambda n: notice(f"N{n}", 0, f"X{n}"), "For review: {count}\n"),
+    "damaged entries": (lambda n: notice(f"N{n}", n) | {"summary": n}, "For review: {count}\n"),
+    "entries with no id": (lambda n: notice(None, n), "For review: {count}\n"),
 }
 
 
@@ -35,6 +46,9 @@ def seconds_for(count, entry, reported):
 
 
 # With 16 times the entries, quadratic work takes 256 times as long.
+too_slow = []
 for name, shape in shapes.items():
     small, large = (seconds_for(count, *shape) for count in [2_500, 40_000])
-    assert large < 64 * max(small, 0.01), f"{name} took {small:.2f} s, and then {large:.2f} s"
+    if large > 64 * max(small, 0.01):
+        too_slow.append(f"{name} took {small:.2f} s, and then {large:.2f} s")
+assert not too_slow, too_slow
