@@ -188,11 +188,18 @@ fn findings_for(subject: Size, paths: [Path], jobs: [Job], from: Moment) -> List
   }
 
   remaining = timeline.periods(paths, relevant).filter(period => from < period.window.end)
-  remaining.map(period => Finding { subject, period, causes: jobs_during(period.window, relevant) })
+  with_causes(subject, remaining, relevant)
+}
+
+spec fn are_by_start(jobs: [Job]) -> Bool {
+  every later in 0..jobs.size {
+    every at in 0..later { jobs[at].window.start <= jobs[later].window.start }
+  }
 }
 
 // Returns the jobs that close any of these paths, earliest first.
 fn jobs_on(paths: [Path], jobs: [Job]) -> List<Job> {
+  claim are_by_start(result)
   claim every job in result {
     jobs.has(job) and any path in paths { closes(job, path) }
   }
@@ -204,11 +211,55 @@ fn jobs_on(paths: [Path], jobs: [Job]) -> List<Job> {
   jobs.filter(job => paths.any(path => job.closes(path))).sorted_by(job => job.window.start)
 }
 
-fn jobs_during(window: Window, jobs: [Job]) -> List<Job> {
-  claim every job in result { jobs.has(job) and job.window.overlaps(window) }
-  claim every job in jobs {
-    if job.window.overlaps(window) { result.has(job) }
+spec fn are_jobs_during(causes: [Job], window: Window, jobs: [Job]) -> Bool {
+  (every job in causes { jobs.has(job) and job.window.overlaps(window) }) and every job in jobs {
+    if job.window.overlaps(window) { causes.has(job) }
+  }
+}
+
+// Says that there's a finding for each period, with just the jobs that run during it.
+spec fn explains(findings: [Finding], subject: Size, periods: [Period], jobs: [Job]) -> Bool {
+  findings.size == periods.size and every at, finding in findings {
+    finding.subject == subject
+      and finding.period == periods[at]
+      and are_jobs_during(finding.causes, periods[at].window, jobs)
+  }
+}
+
+// Says that dropping the jobs that end too early would leave just those during the window.
+spec fn holds_causes(running: [Job], started: [Job], window: Window) -> Bool {
+  (every job in running { started.has(job) and job.window.start < window.end })
+    and every job in started {
+      if window.start < job.window.end { running.has(job) }
+    }
+}
+
+// Goes through the periods and the jobs together, since a busy circuit has many of both.
+fn with_causes(subject: Size, periods: [Period], jobs: [Job]) -> List<Finding> {
+  proved require timeline.are_separate(periods), are_by_start(jobs)
+
+  claim explains(result, subject, periods, jobs)
+
+  var found = List<Finding>(), running = List<Job>(), started = 0
+  for at, period in periods {
+    invariant explains(found, subject, periods[..at], jobs)
+    invariant every later in at..periods.size {
+      holds_causes(running, jobs[..started], periods[later].window)
+    }
+
+    while started < jobs.size and jobs[started].window.start < period.window.end {
+      invariant every later in at..periods.size {
+        holds_causes(running, jobs[..started], periods[later].window)
+      }
+
+      running.push(jobs[started])
+      started += 1
+    }
+
+    running.retain(job => period.window.start < job.window.end)
+    prove are_jobs_during(running, period.window, jobs)
+    found.push(Finding { subject, period, causes: running })
   }
 
-  jobs.filter(job => job.window.overlaps(window))
+  found
 }
