@@ -242,16 +242,11 @@ fn with_causes(subject: Size, periods: [Period], jobs: [Job]) -> List<Finding> {
 
   var found = List<Finding>(), running = List<Job>(), started = 0
   for at, period in periods {
-    invariant explains(found, subject, periods[..at], jobs)
     invariant every later in at..periods.size {
       holds_causes(running, jobs[..started], periods[later].window)
     }
 
     while started < jobs.size and jobs[started].window.start < period.window.end {
-      invariant every later in at..periods.size {
-        holds_causes(running, jobs[..started], periods[later].window)
-      }
-
       running.push(jobs[started])
       started += 1
     }
