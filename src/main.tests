@@ -183,6 +183,13 @@ test "a partner that's down is tried three times, and nothing is reported" {
   })
 }
 
+test "a token isn't sent to another machine over plain http" {
+  with_partner(() => {
+    result = run_command("PARTNER_URL=http://partner.example network")
+    expect result.exit_code == 2 and result.stderr.contains("https")
+  })
+}
+
 test "a refused token is reported, and isn't printed" {
   with_partner(() => {
     result = run_command("PARTNER_TOKEN=stale-token network")
