@@ -86,9 +86,7 @@ pub fn Partner.read_feed(self) -> Feed {
     cursor = page.next else fail error.other("a page doesn't say whether there's another")
     next = cursor else return feed
     if not followed.add(next) { fail error.other("its pages go round in a circle") }
-    if followed.size == max_pages {
-      fail error.other("it hasn't ended after {max_pages.with_commas()} pages")
-    }
+    if followed.size == max_pages { fail error.other("it hasn't ended after {max_pages} pages") }
   }
 }
 

@@ -214,7 +214,11 @@ fn long_feed(pages: Size) -> web.FakeHttp {
 
 test "a feed that keeps giving new cursors is given up on" {
   var http = long_feed(20_000)
-  with Http = edit http { expect test_partner().read_feed() fails error.Error { .. } }
+  with Http = edit http {
+    expect test_partner().read_feed() fails error.Error(e)
+      and e.operator_message() == "it hasn't ended after 10000 pages"
+  }
+
   expect http.sent.size == 10_000
 }
 
