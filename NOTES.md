@@ -2,16 +2,28 @@
 
 ## Open questions
 - **What does the partner's feed look like?** SPEC.md gives no format, so README.md defines one.
-  Every run reads all of it and saves nothing, so the feed has to keep a notice until its work is over.
+  Every run reads all of it and saves nothing, so the feed has to keep a notice until its work is over,
+  and its cursors mustn't skip entries if it changes during a run.
 - **How long can the feed be?** One that hasn't ended after 10,000 pages is taken to have no end, and
   the command exits with 3. There's no limit on entries or on the time for a whole run.
 - **Whose dates does a postponement carry?** They're taken as the new ones. A postponement with no
-  dates closes nothing until a later revision gives some.
+  dates closes nothing until a later revision gives some, and isn't in the report at all. So new dates
+  in a field of another name, such as `new_start`, would go unseen. It could be raised for review instead.
+- **Should work that can't be placed be assumed to go ahead?** A notice with a start and no end, or an
+  entry with no usable id or revision, is raised for review and closes nothing. That exits with 4, not 1.
+- **Which version counts when a revision comes in several?** All of them at once, and it's raised for
+  review. That can show an outage that neither version causes alone, and two lines that look the same.
+  The alternative is to take the last one in the feed, which could miss an outage.
 - **Does "always raised for review" cover old revisions?** It's taken to cover a notice's latest
   revision, even if that's cancelled or long past. An earlier revision isn't raised, as it doesn't count.
-- **When is an island cut off?** When none of the circuits that serve it has a usable path.
+  So an undated postponement that lists no equipment ends the review of its notice until it's dated again.
+- **When is an island cut off?** When none of the circuits that serve it has a usable path. An island
+  is whatever the circuits call it, so a misspelling makes a second one. The inventory could list them.
 - **Are two paths that share a station each other's backup?** They're counted so while both are
   usable. A circuit is only reported as without backup when work leaves it exactly one path.
+  An island that's down to one path isn't reported, beyond what's said of its circuits.
+- **Should a path's cables have to join up?** It isn't checked, since there may be links over land
+  between them. So if a cable is left out of a path, work on it is missed.
 
 ## Rules that must always hold
 1. No outage is missed and none is invented: a circuit is reported down at exactly the times when
@@ -45,5 +57,4 @@
   still counts. That includes the names in its equipment that are text.
 - An entry with no usable id or revision is quoted for review, and replaces nothing.
 - The feed may have extra fields. The inventory is refused for an extra field, a repeated name or a name that it doesn't define.
-- Whether a path's cables join up end to end isn't checked, since there may be links over land between them.
 - A page is tried up to three times, for 30 seconds each, and may be up to 16 MiB, the HTTP client's default. Redirects aren't followed.

@@ -20,6 +20,7 @@ top of another:
         PW-101 revision 1 closes MNI-ANU from 2027-03-02T02:00:00Z to 2027-03-02T08:00:00Z: Shore-end repair
         PW-102 revision 2 closes GLP-ANU from 2027-03-02T06:00:00Z to 2027-03-02T10:00:00Z: Repeater swap
 
+If one notice would cause some of an outage alone, it says "partly because jobs overlap".
 Periods that are over by `--from`, or by now if it's left out, aren't listed. Times are printed in
 UTC. If `PARTNER_TOKEN` is set, it's sent as a bearer token, which takes https unless the partner is
 on the same machine. Each run reads the whole feed and saves nothing, so run it on a schedule.
@@ -76,10 +77,12 @@ They take the libraries' word for what a time means, and for when two spellings 
 **The feed:**
 - Each cursor is followed in turn, and reading only succeeds at a page that says it's the last.
   Nothing is reported unless it succeeded. No more than 10,000 pages are ever asked for.
-- Every entry on every page becomes a notice or is quoted for review, and no notice is made up.
+- Every entry on every page becomes a notice or is set aside for review, and no notice is made up.
 - A cancellation closes nothing. Any other notice with usable dates keeps them, and its equipment.
-  A notice is flawed exactly when its fields, status or dates are unusable, or its dated work names
-  no equipment. A start or an end is only refused if it's missing or malformed.
+  A start or an end is only refused if it's missing or malformed.
+- An entry whose fields can't all be decoded is flawed, and keeps the parts that were found.
+  Any other is flawed exactly when its status is unknown, or it's work with unusable dates or no
+  equipment. A cancellation needs neither, nor does a postponement with no dates at all.
 
 **The forecast:**
 - The work that counts is exactly that of each notice's latest revision, on the known equipment
@@ -108,14 +111,16 @@ They take the libraries' word for what a time means, and for when two spellings 
   can still be read.
 - The address that each page is fetched from.
 - That a valid inventory or feed is accepted, and that each kind of mistake in an inventory is refused.
-- The report's wording and layout: how times are written, which path is named as left, "because
-  jobs overlap", the equipment shown for a job, the reason shown for a review, and the order of the lines.
+- The report's wording and layout: the times shown for a period or a job, which path is named as
+  left, "because jobs overlap", the equipment shown for a job, the reason shown for a review, the
+  quote of an entry that's set aside, and the order of the lines.
 - The options and settings, using the present time when there's no `--from`, retries, and which of
   2, 3 and 5 a failure exits with.
 
 test/large.py compares the built program's whole report, line for line, with that of an independent
 hour-by-hour model, on 2,000 circuits and 10,000 notices. Its feed is shuffled, and has aliases,
-offsets from UTC, undated postponements, flaws, repeats and conflicting versions.
+offsets from UTC, undated postponements, flaws, repeats and conflicting versions. test/growth.py checks
+that the time for a run grows in step with the feed, on ten shapes of feed.
 
-Two rules are checked at run time, and would panic if a bug broke them: a period ends after it
-starts, and a circuit or an island has at least one path.
+Three things are checked at run time, and would panic if a bug broke them: a cable has two ends, a
+circuit or an island has at least one path, and the circuit, island or path in a finding exists.
